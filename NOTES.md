@@ -1,0 +1,23 @@
+# Notes
+
+## Open questions about the spec
+- **Does the flag stay up?** The spec says "exactly when", so it follows the counts, and drops if the
+  yields come together again. A control loop that wants an alarm that stays on has to keep its own.
+- **Whose sample has to reach the minimum?** Both the site's and the rest's, since a yield of two
+  dies is no better a yardstick than it is a measurement. So a card with one site never raises it.
+- **Does a site that yields too well count?** Yes. The gap is taken in both directions, since a site
+  that passes bad dies is a fault too. One very bad site can thus make the good ones read as high.
+- **What's "the rest"?** All the other sites' dies pooled, and not the mean of their yields.
+- **Is skew judged over a wafer or a lot?** Over the current wafer, like the counts. A needle that
+  sticks late in a wafer is diluted by its good dies, and may only show on the next one.
+- **Can a die be retested?** No. The first result that's counted stands, and a retest is a duplicate.
+
+## Rules that must always hold
+1. The bin counts add up to the number of dies accepted on this wafer, and so do the site counts.
+2. No die is counted twice on a wafer, and nothing off the wafer map is counted at all.
+3. A refused die changes no count, and the control loop is told which die it was, and why.
+4. No good result is lost: any other die is counted, in its own bin and for its own site.
+5. The skew flag is up exactly when some site's yield differs from the rest's by more than the
+   configured gap, over at least the minimum sample.
+6. A new wafer starts from nothing.
+7. A touchdown never allocates or frees memory, and never stops the control loop.
