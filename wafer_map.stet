@@ -1,0 +1,75 @@
+// Knows where a wafer has dies, and which of them have been counted.
+
+must not panic
+
+// A rectangle of die positions that encloses the wafer.
+pub data Layout {
+  // The lowest coordinates in the rectangle, which may be negative.
+  min_x: i32,
+  min_y: i32,
+  columns: i32,
+  rows: i32,
+  // A byte for each position, which is 0 where there's no die. They go row by row, with x and y
+  // both rising from (min_x, min_y).
+  has_die: [u8],
+}
+
+pub type Position = no_die | uncounted | counted
+
+pub type WaferMap { min_x: i32, min_y: i32, columns: i32, rows: i32, positions: List<Position> }
+  claim @columns > 0 and @rows > 0 and @positions.size == @columns * @rows
+
+pub spec fn Layout.is_rectangle(self) -> Bool {
+  @columns > 0 and @rows > 0 and @has_die.size == @columns * @rows
+}
+
+pub spec fn Layout.declares(self, x: i32, y: i32) -> Bool {
+  @min_x <= x < @min_x + @columns
+    and @min_y <= y < @min_y + @rows
+    and @has_die.get((y - @min_y) * @columns + (x - @min_x)) is some(byte)
+    and byte != 0
+}
+
+// Returns none unless the layout has a byte for each position, and at least one position.
+pub fn WaferMap.of(layout: Layout) -> WaferMap? {
+  claim (result is not none) == layout.is_rectangle()
+  claim if result is some(map) {
+    map.counted_dies() == 0 and every x: i32, y: i32 {
+      map.at(x, y) == if layout.declares(x, y) { :uncounted } else { :no_die }
+    }
+  }
+
+  Layout { min_x, min_y, columns, rows, has_die } = layout
+  if columns <= 0 or rows <= 0 or has_die.size != Int(columns) * rows { return none }
+
+  positions = has_die.map(byte => if byte == 0 { Position.no_die } else { Position.uncounted })
+  WaferMap { min_x, min_y, columns, rows, positions }
+}
+
+pub spec fn WaferMap.counted_dies(self) -> Int {
+  @positions.count(position => position == :counted)
+}
+
+pub fn WaferMap.at(self, x: i32, y: i32) -> Position {
+  index = @index_of(x, y) else return :no_die
+  @positions[index]
+}
+
+pub fn WaferMap.mark_counted(edit self, x: i32, y: i32) {
+  proved require @at(x, y) == :uncounted
+
+  claim @counted_dies() == (old self).counted_dies() + 1
+  claim every other_x: i32, other_y: i32 {
+    @at(other_x, other_y)
+      == if other_x == x and other_y == y { :counted } else { (old self).at(other_x, other_y) }
+  }
+
+  index = @index_of(x, y) else never
+  @positions[index] = :counted
+}
+
+fn WaferMap.index_of(self, x: i32, y: i32) -> Int? {
+  column = Int(x) - @min_x
+  row = Int(y) - @min_y
+  if 0 <= column < @columns and 0 <= row < @rows { row * @columns + column } else { none }
+}

@@ -1,0 +1,44 @@
+// Three columns from x = -1 and two rows from y = 5, with no die at (-1, 5) or (1, 6).
+fn notched_map() -> WaferMap {
+  has_die: [u8; 6] = [0, 1, 1, 255, 1, 0]
+  layout = Layout { min_x: -1, min_y: 5, columns: 3, rows: 2, has_die }
+  WaferMap.of(layout) else panic("the layout is a rectangle")
+}
+
+fn positions_that_are(map: WaferMap, wanted: Position) -> List<(Int, Int)> {
+  var found = List<(Int, Int)>()
+  for y in 0..10 {
+    for x in -6..6 {
+      if map.at(i32(x), i32(y)) == wanted { found.push((x, y)) }
+    }
+  }
+
+  found
+}
+
+test "a map has the dies that its layout declares, and no others" {
+  expect positions_that_are(notched_map(), :uncounted) == [(0, 5), (1, 5), (-1, 6), (0, 6)]
+}
+
+test "counting a die marks that one alone" {
+  var map = notched_map()
+  map.mark_counted(-1, 6)
+  expect positions_that_are(map, :counted) == [(-1, 6)]
+  expect positions_that_are(map, :uncounted) == [(0, 5), (1, 5), (0, 6)]
+}
+
+test "coordinates don't wrap around at the ends of their range" {
+  (low, high) = (i32.min_value(), i32.max_value())
+  has_die: [u8; 4] = [1, 1, 1, 1]
+  layout = Layout { min_x: high, min_y: high, columns: 2, rows: 2, has_die }
+  map = WaferMap.of(layout) else panic("the layout is a rectangle")
+  expect map.at(high, high) == :uncounted
+  expect map.at(low, high) == :no_die and map.at(high, low) == :no_die
+}
+
+test "a layout that isn't a whole rectangle is refused" {
+  (columns, rows, size) = each((2, 2, 3), (2, 2, 5), (0, 0, 0), (-2, -2, 4), (65_536, 65_536, 0))
+  has_die = List.filled(size, u8(1))
+  layout = Layout { min_x: 0, min_y: 0, columns: i32(columns), rows: i32(rows), has_die }
+  expect WaferMap.of(layout) is none
+}
