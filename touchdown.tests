@@ -1,0 +1,51 @@
+// A wafer of 3 by 3 positions around (0, 0), with no dies in its corners.
+const plus_shape: [u8; 9] = [0, 1, 0, 1, 1, 1, 0, 1, 0]
+const only_bin_1_passes: [Grade; 3] = [:failing, :passing, :failing]
+
+fn small_setup() -> Setup {
+  layout = Layout { min_x: -1, min_y: -1, columns: 3, rows: 3, has_die: plus_shape }
+  Setup { layout, site_count: 2, grades: only_bin_1_passes }
+}
+
+fn die(x: i32, y: i32, bin: i32) -> Die { Die { x, y, bin } }
+
+test "a die is counted in its bin and for its site" {
+  var counter = Counter.new(small_setup())
+  expect counter.record(0, die(0, 0, 1)) == :accepted
+  expect counter.record(1, die(1, 0, 2)) == :accepted
+  expect counter.record(1, die(0, -1, 1)) == :accepted
+
+  expect counter.accepted() == 3
+  expect counter.bin_counts() == [0, 2, 1]
+  expect counter.site_counts() == [Tally { passed: 1, failed: 0 }, Tally { passed: 1, failed: 1 }]
+}
+
+test "a refused die changes nothing" {
+  var counter = Counter.new(small_setup())
+  _ = counter.record(0, die(0, 0, 1))
+  before = copy counter
+
+  (refused, reason) = each(
+    (die(0, 0, 2), Verdict.duplicate),
+    (die(1, 1, 1), Verdict.off_map),
+    (die(2, -1, 1), Verdict.off_map),
+    (die(1, 0, 3), Verdict.unknown_bin),
+    (die(1, 0, -1), Verdict.unknown_bin),
+    // A fault in the coordinates is reported before one in the bin.
+    (die(0, 0, 3), Verdict.duplicate),
+    (die(1, 1, 3), Verdict.off_map),
+  )
+  expect counter.record(1, refused) == reason
+  expect counter == before
+}
+
+test "a setup that can't count anything is refused" {
+  setup = small_setup()
+  expect Counter.new(Setup {
+    ..setup,
+    layout: Layout { ..setup.layout, rows: 4 },
+  }) fails :bad_layout
+
+  expect Counter.new(Setup { ..setup, site_count: 0 }) fails :no_sites
+  expect Counter.new(Setup { ..setup, grades: [] }) fails :no_bins
+}
