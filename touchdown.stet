@@ -25,6 +25,13 @@ pub data Die { x: i32, y: i32, bin: i32 }
 // What became of one site's die. Only `accepted` changes a count.
 pub type Verdict = idle | accepted | off_map | duplicate | unknown_bin
 
+pub data Report {
+  // How many of this touchdown's dies were refused. `Counter.verdicts` says which, and why.
+  refused: Size,
+}
+
+pub type TouchdownProblem = wrong_site_count
+
 // The tables are allocated by `Counter.new`, and keep their sizes from then on.
 pub type Counter {
   map: WaferMap,
@@ -32,8 +39,10 @@ pub type Counter {
   bins: List<Size>,
   sites: List<Tally>,
   total: Tally,
+  // These are kept here since a buffer of C's would stop the call if it were uninitialized.
+  last_verdicts: List<Verdict>,
 }
-  claim @bins.size == @grades.size
+  claim @bins.size == @grades.size and @last_verdicts.size == @sites.size
   // **The counts add up,** to the number of different dies that were accepted.
   claim @total.dies() == @map.counted_dies()
   claim @bins.sum() == @total.dies()
@@ -52,8 +61,32 @@ export fn Counter.new(setup: Setup) -> Counter fails SetupProblem {
     bins: List.filled(setup.grades.size, 0),
     sites: List.filled(setup.site_count, tally.empty),
     total: tally.empty,
+    last_verdicts: List.filled(setup.site_count, :idle),
   }
 }
+
+// Counts one touchdown. `dies` has an entry for each site, which is none if the site tested
+// nothing. A refused die doesn't affect the others. If two sites name the same die, the lower one
+// is first.
+export fn Counter.touchdown(edit self, dies: [Die?]) -> Report fails TouchdownProblem {
+  claim never allocates
+  claim never frees
+  claim terminates
+
+  if dies.size != @sites.size { fail :wrong_site_count }
+
+  var refused = 0
+  for site, tested in dies {
+    verdict = if tested is some(die) { @record(site, die) } else { Verdict.idle }
+    @last_verdicts[site] = verdict
+    if verdict.is_refusal() { refused += 1 }
+  }
+
+  Report { refused }
+}
+
+// A verdict for each site, from the last touchdown that was counted.
+export fn Counter.verdicts(self) -> [Verdict] { @last_verdicts }
 
 // How many dies have been accepted on this wafer.
 export fn Counter.accepted(self) -> Size { @total.passed + @total.failed }
@@ -63,6 +96,11 @@ export fn Counter.bin_counts(self) -> [Size] { @bins }
 
 // How many of this wafer's dies have passed and failed at each site.
 export fn Counter.site_counts(self) -> [Tally] { @sites }
+
+table Verdict.is_refusal(self) -> Bool {
+  :idle or :accepted                     => false
+  :off_map or :duplicate or :unknown_bin => true
+}
 
 fn Counter.judge(self, die: Die) -> Verdict {
   match @map.at(die.x, die.y) {

@@ -49,3 +49,32 @@ test "a setup that can't count anything is refused" {
   expect Counter.new(Setup { ..setup, site_count: 0 }) fails :no_sites
   expect Counter.new(Setup { ..setup, grades: [] }) fails :no_bins
 }
+
+test "a touchdown has a verdict for each site, and counts the dies beside a refused one" {
+  var counter = Counter.new(Setup { ..small_setup(), site_count: 5 })
+  report = counter.touchdown([die(1, 1, 1), die(0, 0, 1), none, die(0, 1, 9), die(1, 0, 0)])
+  expect counter.verdicts() == [:off_map, :accepted, :idle, :unknown_bin, :accepted]
+  expect report.refused == 2
+  expect counter.bin_counts() == [1, 1, 0]
+}
+
+test "of two sites that name one die, the first with a known bin is counted" {
+  var counter = Counter.new(Setup { ..small_setup(), site_count: 3 })
+  report = counter.touchdown([die(0, 0, 9), die(0, 0, 2), die(0, 0, 1)])
+  expect counter.verdicts() == [:unknown_bin, :accepted, :duplicate] and report.refused == 2
+  expect counter.bin_counts() == [0, 0, 1]
+}
+
+test "a report keeps nothing of the touchdown before it" {
+  var counter = Counter.new(small_setup())
+  _ = counter.touchdown([die(0, 0, 1), die(9, 9, 1)])
+  report = counter.touchdown([none, none])
+  expect counter.verdicts() == [:idle, :idle] and report.refused == 0
+}
+
+test "a touchdown without an entry for each site changes nothing" {
+  var counter = Counter.new(small_setup())
+  dies = List<Die?>.filled(each(0, 1, 3), die(0, 0, 1))
+  expect counter.touchdown(dies) fails :wrong_site_count
+  expect counter == Counter.new(small_setup())
+}
