@@ -1,0 +1,148 @@
+// Tests the library as C sees it. The linker's --wrap sends its use of the heap through this file.
+#include <stdio.h>
+#include <stdlib.h>
+#include <string.h>
+
+#include "touchdown.h"
+
+// Without this, a thread's first touchdown could allocate in the library's runtime.
+#ifndef touchdown_stet_finishes_Counter_touchdown
+#error "a touchdown has to return without a panic or any use of the heap"
+#endif
+
+#define EXPECT(condition) expect(condition, #condition, __LINE__)
+
+static void expect(bool holds, const char *condition, int line) {
+  if (holds) return;
+  fprintf(stderr, "library_test.c:%d: failed: %s\n", line, condition);
+  exit(1);
+}
+
+// These are volatile since the compiler assumes that malloc and free change no variable.
+static volatile long heap_calls, live_blocks;
+
+void *__real_malloc(size_t size);
+void *__real_calloc(size_t count, size_t size);
+void *__real_realloc(void *block, size_t size);
+void __real_free(void *block);
+
+static void note_heap_call(int new_blocks) {
+  heap_calls++;
+  live_blocks += new_blocks;
+}
+
+void *__wrap_malloc(size_t size) {
+  note_heap_call(1);
+  return __real_malloc(size);
+}
+
+void *__wrap_calloc(size_t count, size_t size) {
+  note_heap_call(1);
+  return __real_calloc(count, size);
+}
+
+void *__wrap_realloc(void *block, size_t size) {
+  note_heap_call(block ? 0 : 1);
+  return __real_realloc(block, size);
+}
+
+void __wrap_free(void *block) {
+  note_heap_call(block ? -1 : 0);
+  __real_free(block);
+}
+
+enum { FAIL_BIN, PASS_BIN, BIN_COUNT };
+static const touchdown_Grade grades[BIN_COUNT] = {[PASS_BIN] = touchdown_Grade_passing};
+
+// Two sites, and a wafer of 3 by 3 positions around (0, 0) with no dies in its corners.
+static touchdown_Setup small_setup(void) {
+  static const uint8_t has_die[] = {0, 1, 0, 1, 1, 1, 0, 1, 0};
+  return (touchdown_Setup){
+      .layout = {.min_x = -1, .min_y = -1, .columns = 3, .rows = 3, .has_die = {has_die, 9}},
+      .site_count = 2,
+      .grades = {grades, BIN_COUNT},
+  };
+}
+
+static touchdown_Counter new_counter(touchdown_Setup setup) {
+  touchdown_CounterOrSetupProblem made = touchdown_Counter_new(&setup);
+  EXPECT(made.kind == touchdown_CounterOrSetupProblem_ok);
+  return made.ok;
+}
+
+static touchdown_DieOrNone die(int32_t x, int32_t y, int32_t bin) {
+  return (touchdown_DieOrNone){.is_some = true, .value = {.x = x, .y = y, .bin = bin}};
+}
+
+static const touchdown_DieOrNone no_die = {.is_some = false};
+
+static touchdown_Report touch(touchdown_Counter *counter, touchdown_DieOrNone site_0,
+                              touchdown_DieOrNone site_1) {
+  touchdown_DieOrNone dies[] = {site_0, site_1};
+  touchdown_ReportOrTouchdownProblem result =
+      touchdown_Counter_touchdown(counter, (touchdown_DieOrNoneSlice){dies, 2});
+  EXPECT(result.kind == touchdown_ReportOrTouchdownProblem_ok);
+  return result.ok;
+}
+
+static bool verdicts_are(const touchdown_Counter *counter, touchdown_Verdict site_0,
+                         touchdown_Verdict site_1) {
+  touchdown_VerdictSlice verdicts = touchdown_Counter_verdicts(counter);
+  return verdicts.size == 2 && verdicts.data[0] == site_0 && verdicts.data[1] == site_1;
+}
+
+static void test_every_outcome_leaves_the_heap_alone(void) {
+  touchdown_Counter counter = new_counter(small_setup());
+  EXPECT(live_blocks > 0);  // So the wrappers do see the library's calls.
+  long calls_after_setup = heap_calls;
+
+  EXPECT(touch(&counter, die(0, 0, PASS_BIN), no_die).refused == 0);
+  EXPECT(verdicts_are(&counter, touchdown_Verdict_accepted, touchdown_Verdict_idle));
+  EXPECT(touch(&counter, die(0, 0, FAIL_BIN), die(INT32_MIN, INT32_MAX, PASS_BIN)).refused == 2);
+  EXPECT(verdicts_are(&counter, touchdown_Verdict_duplicate, touchdown_Verdict_off_map));
+  EXPECT(touch(&counter, die(1, 0, BIN_COUNT), die(-1, 0, FAIL_BIN)).refused == 1);
+  EXPECT(verdicts_are(&counter, touchdown_Verdict_unknown_bin, touchdown_Verdict_accepted));
+  EXPECT(touchdown_Counter_touchdown(&counter, (touchdown_DieOrNoneSlice){NULL, 0}).kind ==
+         touchdown_ReportOrTouchdownProblem_failed);
+
+  touchdown_IntSlice bins = touchdown_Counter_bin_counts(&counter);
+  touchdown_TallySlice sites = touchdown_Counter_site_counts(&counter);
+  EXPECT(touchdown_Counter_accepted(&counter) == 2);
+  EXPECT(bins.size == BIN_COUNT && bins.data[FAIL_BIN] == 1 && bins.data[PASS_BIN] == 1);
+  EXPECT(sites.size == 2 && sites.data[0].passed == 1 && sites.data[0].failed == 0);
+  EXPECT(sites.data[1].passed == 0 && sites.data[1].failed == 1);
+
+  EXPECT(heap_calls == calls_after_setup);
+  touchdown_drop_Counter(&counter);
+}
+
+static void test_the_counter_keeps_its_own_setup(void) {
+  uint8_t has_die[9];
+  memset(has_die, 1, sizeof has_die);
+  touchdown_Grade own_grades[] = {touchdown_Grade_passing};
+  touchdown_Setup setup = small_setup();
+  setup.layout.has_die.data = has_die;
+  setup.grades = (touchdown_GradeSlice){own_grades, 1};
+  touchdown_Counter counter = new_counter(setup);
+
+  memset(has_die, 0, sizeof has_die);
+  own_grades[0] = touchdown_Grade_failing;
+  EXPECT(touch(&counter, die(1, 1, 0), no_die).refused == 0);
+  EXPECT(touchdown_Counter_site_counts(&counter).data[0].passed == 1);
+  touchdown_drop_Counter(&counter);
+}
+
+static void test_a_bad_setup_is_a_failure(void) {
+  touchdown_Setup setup = small_setup();
+  setup.site_count = 0;
+  touchdown_CounterOrSetupProblem made = touchdown_Counter_new(&setup);
+  EXPECT(made.kind == touchdown_CounterOrSetupProblem_failed);
+  EXPECT(made.failed == touchdown_SetupProblem_no_sites);
+}
+
+int main(void) {
+  test_every_outcome_leaves_the_heap_alone();
+  test_the_counter_keeps_its_own_setup();
+  test_a_bad_setup_is_a_failure();
+  EXPECT(live_blocks == 0);
+}
