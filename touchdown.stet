@@ -2,6 +2,7 @@
 
 must not panic
 
+import ./skew { SkewRule, Standing }
 import ./tally { Tally }
 import ./wafer_map { Layout, WaferMap }
 
@@ -15,9 +16,10 @@ pub data Setup {
   site_count: u16,
   // A grade for each bin, from bin 0.
   grades: [Grade],
+  skew_rule: SkewRule,
 }
 
-pub type SetupProblem = bad_layout | no_sites | no_bins
+pub type SetupProblem = bad_layout | no_sites | no_bins | bad_skew_rule
 
 // A die that a site tested, and the bin that it landed in.
 pub data Die { x: i32, y: i32, bin: i32 }
@@ -28,6 +30,8 @@ pub type Verdict = idle | accepted | off_map | duplicate | unknown_bin
 pub data Report {
   // How many of this touchdown's dies were refused. `Counter.verdicts` says which, and why.
   refused: Size,
+  // The skew flag, with this touchdown counted. `Counter.standing` says which sites raise it.
+  is_skewed: Bool,
 }
 
 pub type TouchdownProblem = wrong_site_count
@@ -36,6 +40,7 @@ pub type TouchdownProblem = wrong_site_count
 pub type Counter {
   map: WaferMap,
   grades: List<Grade>,
+  skew_rule: SkewRule,
   bins: List<Size>,
   sites: List<Tally>,
   total: Tally,
@@ -43,6 +48,7 @@ pub type Counter {
   last_verdicts: List<Verdict>,
 }
   claim @bins.size == @grades.size and @last_verdicts.size == @sites.size
+  claim @skew_rule.is_valid()
   // **The counts add up,** to the number of different dies that were accepted.
   claim @total.dies() == @map.counted_dies()
   claim @bins.sum() == @total.dies()
@@ -54,10 +60,12 @@ export fn Counter.new(setup: Setup) -> Counter fails SetupProblem {
   map = WaferMap.of(setup.layout) else fail :bad_layout
   if setup.site_count == 0 { fail :no_sites }
   if setup.grades.is_empty() { fail :no_bins }
+  if not setup.skew_rule.is_valid() { fail :bad_skew_rule }
 
   Counter {
     map,
     grades: copy setup.grades,
+    skew_rule: setup.skew_rule,
     bins: List.filled(setup.grades.size, 0),
     sites: List.filled(setup.site_count, tally.empty),
     total: tally.empty,
@@ -73,6 +81,8 @@ export fn Counter.touchdown(edit self, dies: [Die?]) -> Report fails TouchdownPr
   claim never frees
   claim terminates
 
+  claim if succeeds { result.is_skewed == @is_skewed() }
+
   if dies.size != @sites.size { fail :wrong_site_count }
 
   var refused = 0
@@ -82,7 +92,7 @@ export fn Counter.touchdown(edit self, dies: [Die?]) -> Report fails TouchdownPr
     if verdict.is_refusal() { refused += 1 }
   }
 
-  Report { refused }
+  Report { refused, is_skewed: @is_skewed() }
 }
 
 // A verdict for each site, from the last touchdown that was counted.
@@ -96,6 +106,38 @@ export fn Counter.bin_counts(self) -> [Size] { @bins }
 
 // How many of this wafer's dies have passed and failed at each site.
 export fn Counter.site_counts(self) -> [Tally] { @sites }
+
+// The skew flag, which is up while any site's standing is `low` or `high`.
+export fn Counter.is_skewed(self) -> Bool {
+  claim result == any site in 0..@sites.size { @demanded_standing(site) is :low | :high }
+
+  @sites.any(site => @standing_of(site) is :low | :high)
+}
+
+// How a site's yield compares with that of all the others together. It's none for an unknown site.
+export fn Counter.standing(self, site: Int) -> Standing? {
+  claim result == if 0 <= site < @sites.size { some(@demanded_standing(site)) } else { none }
+
+  @standing_of(try @sites.get(site))
+}
+
+// This adds the other sites up, where the code subtracts from a running total.
+spec fn Counter.demanded_standing(self, site: Int) -> Standing {
+  others = @sites[..site] + @sites[site + 1..]
+  rest = Tally {
+    passed: others.sum(other => other.passed),
+    failed: others.sum(other => other.failed),
+  }
+
+  @skew_rule.demands(@sites[site], rest)
+}
+
+fn Counter.standing_of(self, site: Tally) -> Standing {
+  proved require @sites.has(site)
+
+  rest = Tally { passed: @total.passed - site.passed, failed: @total.failed - site.failed }
+  @skew_rule.standing(site, rest)
+}
 
 table Verdict.is_refusal(self) -> Bool {
   :idle or :accepted                     => false

@@ -4,7 +4,8 @@ const only_bin_1_passes: [Grade; 3] = [:failing, :passing, :failing]
 
 fn small_setup() -> Setup {
   layout = Layout { min_x: -1, min_y: -1, columns: 3, rows: 3, has_die: plus_shape }
-  Setup { layout, site_count: 2, grades: only_bin_1_passes }
+  skew_rule = SkewRule { max_gap: 5000, min_sample: 2 }
+  Setup { layout, site_count: 2, grades: only_bin_1_passes, skew_rule }
 }
 
 fn die(x: i32, y: i32, bin: i32) -> Die { Die { x, y, bin } }
@@ -48,6 +49,10 @@ test "a setup that can't count anything is refused" {
 
   expect Counter.new(Setup { ..setup, site_count: 0 }) fails :no_sites
   expect Counter.new(Setup { ..setup, grades: [] }) fails :no_bins
+  expect Counter.new(Setup {
+    ..setup,
+    skew_rule: SkewRule { max_gap: 0, min_sample: 0 },
+  }) fails :bad_skew_rule
 }
 
 test "a touchdown has a verdict for each site, and counts the dies beside a refused one" {
@@ -77,4 +82,52 @@ test "a touchdown without an entry for each site changes nothing" {
   dies = List<Die?>.filled(each(0, 1, 3), die(0, 0, 1))
   expect counter.touchdown(dies) fails :wrong_site_count
   expect counter == Counter.new(small_setup())
+}
+
+// One row of dies, from (0, 0).
+const long_row = [u8(1); 100]
+
+fn row_setup(site_count: u16, max_gap: Int, min_sample: Int) -> Setup {
+  layout = Layout { min_x: 0, min_y: 0, columns: 100, rows: 1, has_die: long_row }
+  skew_rule = SkewRule { max_gap, min_sample }
+  Setup { layout, site_count, grades: only_bin_1_passes, skew_rule }
+}
+
+// Tests the row's next dies, one for each site, and returns the skew flag.
+fn step(edit counter: Counter, bins: [i32]) -> Bool {
+  var dies = List<Die?>()
+  for site, bin in bins { dies.push(die(i32(counter.accepted() + site), 0, bin)) }
+  counter.touchdown(dies).is_skewed
+}
+
+test "the flag rises at the minimum sample, and drops when the site recovers" {
+  var counter = Counter.new(row_setup(2, max_gap: 5000, min_sample: 2))
+  expect not step(edit counter, [1, 0])
+  expect step(edit counter, [1, 0])
+  expect counter.standing(0) == :high and counter.standing(1) == :low
+
+  expect step(edit counter, [1, 1])
+  expect not step(edit counter, [1, 1])
+  expect counter.standing(1) == :in_line
+}
+
+test "a site is compared with the others pooled, and without its own dies" {
+  var counter = Counter.new(row_setup(3, max_gap: 6000, min_sample: 1))
+  _ = counter.touchdown([die(90, 0, 1), none, none])
+  expect step(edit counter, [1, 0, 0])
+
+  // Site 1 is at 0%. The rest are at 67% pooled, but their mean and the whole wafer are at 50%.
+  expect counter.standing(1) == :low
+}
+
+test "a wafer that's bad at every site isn't skewed" {
+  var counter = Counter.new(row_setup(3, max_gap: 0, min_sample: 1))
+  for _ in 0..10 { expect not step(edit counter, [0, 2, 0]) }
+}
+
+test "a single site has nothing to be compared with" {
+  var counter = Counter.new(row_setup(1, max_gap: 0, min_sample: 1))
+  expect not step(edit counter, [0])
+  expect counter.standing(0) == :too_few
+  expect counter.standing(each(-1, 1)) is none
 }

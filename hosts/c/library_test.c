@@ -61,6 +61,7 @@ static touchdown_Setup small_setup(void) {
       .layout = {.min_x = -1, .min_y = -1, .columns = 3, .rows = 3, .has_die = {has_die, 9}},
       .site_count = 2,
       .grades = {grades, BIN_COUNT},
+      .skew_rule = {.max_gap = 5000, .min_sample = 1},
   };
 }
 
@@ -102,6 +103,7 @@ static void test_every_outcome_leaves_the_heap_alone(void) {
   EXPECT(verdicts_are(&counter, touchdown_Verdict_duplicate, touchdown_Verdict_off_map));
   EXPECT(touch(&counter, die(1, 0, BIN_COUNT), die(-1, 0, FAIL_BIN)).refused == 1);
   EXPECT(verdicts_are(&counter, touchdown_Verdict_unknown_bin, touchdown_Verdict_accepted));
+  EXPECT(touch(&counter, no_die, no_die).is_skewed);
   EXPECT(touchdown_Counter_touchdown(&counter, (touchdown_DieOrNoneSlice){NULL, 0}).kind ==
          touchdown_ReportOrTouchdownProblem_failed);
 
@@ -111,6 +113,8 @@ static void test_every_outcome_leaves_the_heap_alone(void) {
   EXPECT(bins.size == BIN_COUNT && bins.data[FAIL_BIN] == 1 && bins.data[PASS_BIN] == 1);
   EXPECT(sites.size == 2 && sites.data[0].passed == 1 && sites.data[0].failed == 0);
   EXPECT(sites.data[1].passed == 0 && sites.data[1].failed == 1);
+  EXPECT(touchdown_Counter_standing(&counter, 1).value == touchdown_Standing_low);
+  EXPECT(!touchdown_Counter_standing(&counter, 2).is_some);
 
   EXPECT(heap_calls == calls_after_setup);
   touchdown_drop_Counter(&counter);
