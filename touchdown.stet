@@ -49,6 +49,10 @@ pub type Counter {
 }
   claim @bins.size == @grades.size and @last_verdicts.size == @sites.size
   claim @skew_rule.is_valid()
+  // **The setup never changes.**
+  claim every method {
+    @grades == old @grades and @skew_rule == old @skew_rule and @sites.size == old @sites.size
+  }
   // **The counts add up,** to the number of different dies that were accepted.
   claim @total.dies() == @map.counted_dies()
   claim @bins.sum() == @total.dies()
@@ -71,6 +75,26 @@ export fn Counter.new(setup: Setup) -> Counter fails SetupProblem {
     total: tally.empty,
     last_verdicts: List.filled(setup.site_count, :idle),
   }
+}
+
+// Forgets the current wafer, and starts another with the same setup.
+export fn Counter.next_wafer(edit self) {
+  claim never allocates
+  claim never frees
+
+  // **A new wafer starts from nothing.**
+  claim @accepted() == 0 and not @is_skewed()
+  claim every count in @bin_counts() { count == 0 }
+  claim every site in @site_counts() { site == Tally { passed: 0, failed: 0 } }
+  claim every x: i32, y: i32 {
+    @map.at(x, y) == if (old @map).at(x, y) == :no_die { :no_die } else { :uncounted }
+  }
+
+  @map.clear_marks()
+  @bins.fill(0)
+  @sites.fill(tally.empty)
+  @total = tally.empty
+  @last_verdicts.fill(:idle)
 }
 
 // Counts one touchdown. `dies` has an entry for each site, which is none if the site tested

@@ -131,3 +131,14 @@ test "a single site has nothing to be compared with" {
   expect counter.standing(0) == :too_few
   expect counter.standing(each(-1, 1)) is none
 }
+
+test "the next wafer starts from nothing, and has the same coordinates again" {
+  setup = row_setup(2, max_gap: 5000, min_sample: 1)
+  var counter = Counter.new(setup)
+  expect step(edit counter, [1, 0])
+
+  counter.next_wafer()
+  expect counter == Counter.new(setup)
+  expect not step(edit counter, [2, 2])
+  expect counter.bin_counts() == [0, 0, 2]
+}

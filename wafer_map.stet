@@ -68,6 +68,17 @@ pub fn WaferMap.mark_counted(edit self, x: i32, y: i32) {
   @positions[index] = :counted
 }
 
+pub fn WaferMap.clear_marks(edit self) {
+  claim @counted_dies() == 0
+  claim every x: i32, y: i32 {
+    @at(x, y) == if (old self).at(x, y) == :no_die { :no_die } else { :uncounted }
+  }
+
+  for edit position in @positions {
+    if position == :counted { position = :uncounted }
+  }
+}
+
 fn WaferMap.index_of(self, x: i32, y: i32) -> Int? {
   column = Int(x) - @min_x
   row = Int(y) - @min_y

@@ -27,6 +27,13 @@ test "counting a die marks that one alone" {
   expect positions_that_are(map, :uncounted) == [(0, 5), (1, 5), (0, 6)]
 }
 
+test "clearing the marks keeps the wafer's shape" {
+  var map = notched_map()
+  map.mark_counted(-1, 6)
+  map.clear_marks()
+  expect map == notched_map()
+}
+
 test "coordinates don't wrap around at the ends of their range" {
   (low, high) = (i32.min_value(), i32.max_value())
   has_die: [u8; 4] = [1, 1, 1, 1]

@@ -116,6 +116,10 @@ static void test_every_outcome_leaves_the_heap_alone(void) {
   EXPECT(touchdown_Counter_standing(&counter, 1).value == touchdown_Standing_low);
   EXPECT(!touchdown_Counter_standing(&counter, 2).is_some);
 
+  touchdown_Counter_next_wafer(&counter);
+  EXPECT(touchdown_Counter_accepted(&counter) == 0);
+  EXPECT(touch(&counter, die(0, 0, PASS_BIN), no_die).refused == 0);
+
   EXPECT(heap_calls == calls_after_setup);
   touchdown_drop_Counter(&counter);
 }
