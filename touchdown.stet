@@ -2,9 +2,11 @@
 
 must not panic
 
+part terms
+
 import ./skew { SkewRule, Standing }
 import ./tally { Tally }
-import ./wafer_map { Layout, WaferMap }
+import ./wafer_map { Layout, Position, WaferMap }
 
 // Whether a bin's dies count toward yield.
 pub type Grade = failing | passing
@@ -61,6 +63,23 @@ pub type Counter {
 
 // Makes a counter that's ready for its first wafer.
 export fn Counter.new(setup: Setup) -> Counter fails SetupProblem {
+  claim succeeds
+    == (setup.layout.is_rectangle()
+      and setup.site_count > 0
+      and setup.grades.size > 0
+      and 0 <= setup.skew_rule.max_gap <= 10_000
+      and setup.skew_rule.min_sample > 0)
+
+  claim if succeeds {
+    result.accepted() == 0
+      and result.grades == setup.grades
+      and result.skew_rule == setup.skew_rule
+      and result.sites.size == setup.site_count
+      and every x: i32, y: i32 {
+        result.map.at(x, y) == if setup.layout.declares(x, y) { :uncounted } else { :no_die }
+      }
+  }
+
   map = WaferMap.of(setup.layout) else fail :bad_layout
   if setup.site_count == 0 { fail :no_sites }
   if setup.grades.is_empty() { fail :no_bins }
@@ -105,12 +124,67 @@ export fn Counter.touchdown(edit self, dies: [Die?]) -> Report fails TouchdownPr
   claim never frees
   claim terminates
 
+  spec before = old self
+
+  claim fails == (dies.size != before.sites.size)
+  claim if fails { identical(self, before) }
+
+  // **Every die is answered for.**
+  claim if succeeds {
+    every site in 0..dies.size { @verdicts()[site] == before.due_verdict(dies, site) }
+  }
+
+  claim if succeeds {
+    result.refused == @verdicts().count(verdict => verdict is :off_map | :duplicate | :unknown_bin)
+  }
+
+  // **The accepted dies are counted, and no others.**
+  claim if succeeds {
+    @accepted() == before.accepted() + @verdicts().count(verdict => verdict == :accepted)
+  }
+
+  claim if succeeds {
+    every bin in 0..@bins.size {
+      @bin_counts()[bin] == before.bins[bin] + before.due_in_bin(dies, bin, dies.size)
+    }
+  }
+
+  claim if succeeds {
+    every site in 0..dies.size { before.is_due_tally(dies, site, @site_counts()[site]) }
+  }
+
+  claim if succeeds {
+    every x: i32, y: i32 { @map.at(x, y) == before.position_after(dies, x, y) }
+  }
+
+  // **No die is counted twice,** or off the map.
+  claim if succeeds {
+    every site, tested in dies {
+      if tested is some(die) and @verdicts()[site] == :accepted {
+        before.map.at(die.x, die.y) == :uncounted and @map.at(die.x, die.y) == :counted
+      }
+    }
+  }
+
   claim if succeeds { result.is_skewed == @is_skewed() }
 
   if dies.size != @sites.size { fail :wrong_site_count }
 
   var refused = 0
   for site, tested in dies {
+    invariant every done in 0..site { @last_verdicts[done] == before.due_verdict(dies, done) }
+    invariant refused
+      == @last_verdicts[..site].count(verdict => verdict is :off_map | :duplicate | :unknown_bin)
+    invariant @total.dies()
+      == before.total.dies() + @last_verdicts[..site].count(verdict => verdict == :accepted)
+    invariant every bin in 0..@bins.size {
+      @bins[bin] == before.bins[bin] + before.due_in_bin(dies, bin, site)
+    }
+
+    invariant every done in 0..site { before.is_due_tally(dies, done, @sites[done]) }
+    invariant every later in site..dies.size { @sites[later] == before.sites[later] }
+    invariant every x: i32, y: i32 { @map.at(x, y) == before.position_after(dies[..site], x, y) }
+
     verdict = if tested is some(die) { @record(site, die) } else { Verdict.idle }
     @last_verdicts[site] = verdict
     if verdict.is_refusal() { refused += 1 }
@@ -119,7 +193,7 @@ export fn Counter.touchdown(edit self, dies: [Die?]) -> Report fails TouchdownPr
   Report { refused, is_skewed: @is_skewed() }
 }
 
-// A verdict for each site, from the last touchdown that was counted.
+// A verdict for each site, from this wafer's last touchdown that didn't fail.
 export fn Counter.verdicts(self) -> [Verdict] { @last_verdicts }
 
 // How many dies have been accepted on this wafer.
@@ -143,17 +217,6 @@ export fn Counter.standing(self, site: Int) -> Standing? {
   claim result == if 0 <= site < @sites.size { some(@demanded_standing(site)) } else { none }
 
   @standing_of(try @sites.get(site))
-}
-
-// This adds the other sites up, where the code subtracts from a running total.
-spec fn Counter.demanded_standing(self, site: Int) -> Standing {
-  others = @sites[..site] + @sites[site + 1..]
-  rest = Tally {
-    passed: others.sum(other => other.passed),
-    failed: others.sum(other => other.failed),
-  }
-
-  @skew_rule.demands(@sites[site], rest)
 }
 
 fn Counter.standing_of(self, site: Tally) -> Standing {

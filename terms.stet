@@ -1,0 +1,51 @@
+// Defines the terms that the counter's claims use. None of this is in the built library.
+// In the `due` functions, self is the counter as it was before the touchdown.
+
+part of touchdown
+
+// What's at (x, y) once these dies have been reported.
+spec fn Counter.position_after(self, dies: [Die?], x: i32, y: i32) -> Position {
+  is_binned = any tested in dies {
+    tested is some(die) and die.x == x and die.y == y and 0 <= die.bin < @bins.size
+  }
+
+  if @map.at(x, y) == :uncounted and is_binned { :counted } else { @map.at(x, y) }
+}
+
+spec fn Counter.due_verdict(self, dies: [Die?], site: Int) -> Verdict {
+  some(some(die)) = dies.get(site) else return :idle
+  if @map.at(die.x, die.y) == :no_die { return :off_map }
+  if @position_after(dies[..site], die.x, die.y) == :counted { return :duplicate }
+  if 0 <= die.bin < @bins.size { :accepted } else { :unknown_bin }
+}
+
+// The bin that a site's die has to be counted in, if any.
+spec fn Counter.due_bin(self, dies: [Die?], site: Int) -> Int? {
+  if dies.get(site) is some(some(die)) and @due_verdict(dies, site) == :accepted {
+    die.bin
+  } else {
+    none
+  }
+}
+
+// How many dies the first `site_count` sites have to add to a bin.
+spec fn Counter.due_in_bin(self, dies: [Die?], bin: Int, site_count: Int) -> Int {
+  range_list(0, site_count).count(site => @due_bin(dies, site) == bin)
+}
+
+spec fn Counter.is_due_tally(self, dies: [Die?], site: Int, after: Tally) -> Bool {
+  bin = @due_bin(dies, site) else return after == @sites[site]
+  after.dies() == @sites[site].dies() + 1
+    and after.passed == @sites[site].passed + if @grades[bin] == :passing { 1 } else { 0 }
+}
+
+// This adds the other sites up, where the code subtracts from a running total.
+spec fn Counter.demanded_standing(self, site: Int) -> Standing {
+  others = @sites[..site] + @sites[site + 1..]
+  rest = Tally {
+    passed: others.sum(other => other.passed),
+    failed: others.sum(other => other.failed),
+  }
+
+  @skew_rule.demands(@sites[site], rest)
+}
