@@ -1,0 +1,99 @@
+// Compares the counter with a plain log of the accepted dies, which is recounted for each question.
+
+import ./skew { SkewRule, Standing }
+import ./tally { Tally }
+import ./touchdown { Counter, Die, Grade, Setup, Verdict }
+import ./wafer_map { Layout }
+
+const site_count = 3
+const grades: [Grade; 3] = [:failing, :passing, :passing]
+
+// These reach one step past each edge of the map, and of the bins.
+type X = i32 where -3 <= it <= 2
+type Y = i32 where 0 <= it <= 4
+type Bin = i32 where -1 <= it <= 3
+type Gap = Int where 0 <= it <= 10_000
+type Sample = Int where 1 <= it <= 3
+
+type Probe { x: X, y: Y, bin: Bin }
+type Wafer = List<[Probe?; site_count]>
+type Entry { site: Int, die: Die }
+type Model { dies_on_map: List<(Int, Int)>, rule: SkewRule, log: List<Entry> = [] }
+
+fn Model.record(edit self, site: Int, tested: Die?) -> Verdict {
+  die = tested else return :idle
+  if not @dies_on_map.has((die.x, die.y)) { return :off_map }
+  if @log.any(entry => entry.die.x == die.x and entry.die.y == die.y) { return :duplicate }
+  if die.bin is not 0..=2 { return :unknown_bin }
+
+  @log.push(Entry { site, die })
+  :accepted
+}
+
+fn tally_of(entries: [Entry]) -> Tally {
+  failed = entries.count(entry => entry.die.bin == 0)
+  Tally { passed: entries.size - failed, failed }
+}
+
+// Every count up to the map's 12 dies divides this, so yields in these units are exact.
+const units_per_basis_point = 27_720
+
+fn yield_of(entries: [Entry]) -> Int {
+  tally_of(entries).passed * 10_000 * units_per_basis_point / entries.size
+}
+
+fn Model.standing(self, site: Int) -> Standing {
+  own = @log.filter(entry => entry.site == site)
+  rest = @log.filter(entry => entry.site != site)
+  if min(own.size, rest.size) < @rule.min_sample { return :too_few }
+
+  gap = yield_of(own) - yield_of(rest)
+  if gap.abs() <= @rule.max_gap * units_per_basis_point { return :in_line }
+  if gap < 0 { :low } else { :high }
+}
+
+fn expect_same_counts(counter: Counter, model: Model) {
+  expect counter.accepted() == model.log.size
+  for bin in 0..grades.size {
+    expect counter.bin_counts()[bin] == model.log.count(entry => entry.die.bin == bin)
+  }
+
+  for site in 0..site_count {
+    expect counter.site_counts()[site] == tally_of(model.log.filter(entry => entry.site == site))
+    expect counter.standing(site) == model.standing(site)
+  }
+}
+
+test "a lot is counted as the log says" (
+  holes: List<(X, Y)>,
+  max_gap: Gap,
+  min_sample: Sample,
+  lot: List<Wafer>,
+) {
+  var model = Model { dies_on_map: [], rule: SkewRule { max_gap, min_sample } }
+  var has_die = List<u8>()
+  for y in 1..=3 {
+    for x in -2..=1 {
+      is_hole = holes.any(hole => hole.0 == x and hole.1 == y)
+      has_die.push(if is_hole { 0 } else { 1 })
+      if not is_hole { model.dies_on_map.push((x, y)) }
+    }
+  }
+
+  layout = Layout { min_x: -2, min_y: 1, columns: 4, rows: 3, has_die }
+  var counter = Counter.new(Setup { layout, site_count, grades, skew_rule: model.rule })
+  for wafer in lot {
+    for probes in wafer {
+      dies = probes.map(probe => probe.map(p => Die { x: p.x, y: p.y, bin: p.bin }))
+      report = counter.touchdown(dies)
+
+      for site, die in dies { expect counter.verdicts()[site] == model.record(site, die) }
+      expect report.is_skewed == [0, 1, 2].any(site => model.standing(site) is :low | :high)
+      expect_same_counts(counter, model)
+    }
+
+    counter.next_wafer()
+    model.log.clear()
+    expect_same_counts(counter, model)
+  }
+}
