@@ -1,5 +1,5 @@
 #!/bin/sh
-# Builds the library for C, and runs the tests that are in C. It starts in the project's folder.
+# Builds the library for C, and tests it and the replay program. It starts in the project's folder.
 set -eu
 
 dist=dist/test
@@ -11,5 +11,9 @@ compile() {
   cc -std=gnu11 -O2 -Wall -Wextra -Werror -iquote $dist "$@" $dist/libtouchdown.a -o $dist/$program
 }
 
-compile library_test hosts/c/library_test.c -Wl,--wrap=malloc,--wrap=calloc,--wrap=realloc,--wrap=free
+compile library_test hosts/c/library_test.c \
+  -Wl,--wrap=malloc,--wrap=calloc,--wrap=realloc,--wrap=free
 $dist/library_test
+
+compile replay hosts/c/replay.c hosts/c/recording.c
+hosts/c/replay_test.sh $dist/replay

@@ -1,0 +1,37 @@
+// Reads a recorded run, which stands in for the prober. README.md describes the format.
+// A recording that can't be read ends the program with a message, and the status 1.
+#ifndef RECORDING_H
+#define RECORDING_H
+
+#include <stdio.h>
+
+#include "touchdown.h"
+
+typedef struct {
+  touchdown_Setup setup;
+  touchdown_DieOrNone *dies;  // The last touchdown that was read, with an entry for each site.
+
+  // The rest is the reader's own.
+  const char *path;
+  FILE *file;
+  char *line, *unread;
+  size_t line_capacity;
+  long line_number;
+  const char *keyword;  // The current line's first word, or NULL at the end of the file.
+  bool is_line_used;
+  touchdown_Grade *grades;
+  uint8_t *has_die;
+} Recording;
+
+// Opens a recording, and reads its setup.
+Recording recording_open(const char *path);
+
+// Starts the next wafer, or returns false at the end of the recording.
+bool recording_next_wafer(Recording *recording);
+
+// Reads the next touchdown into `dies`, or returns false at the end of the wafer.
+bool recording_next_touchdown(Recording *recording);
+
+void recording_close(Recording *recording);
+
+#endif

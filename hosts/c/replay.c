@@ -1,0 +1,114 @@
+// A prober's control loop, which takes its touchdowns from a recording.
+#include <inttypes.h>
+#include <stdio.h>
+#include <stdlib.h>
+
+#include "recording.h"
+#include "touchdown.h"
+
+static const char *const setup_problems[] = {
+    [touchdown_SetupProblem_bad_layout] = "the map isn't a rectangle",
+    [touchdown_SetupProblem_no_sites] = "there are no sites",
+    [touchdown_SetupProblem_no_bins] = "there are no bins",
+    [touchdown_SetupProblem_bad_skew_rule] =
+        "skew needs a gap up to 10000, and a sample of 1 or more",
+};
+
+static const char *const refusals[] = {
+    [touchdown_Verdict_idle] = NULL,
+    [touchdown_Verdict_accepted] = NULL,
+    [touchdown_Verdict_off_map] = "off the map",
+    [touchdown_Verdict_duplicate] = "already counted",
+    [touchdown_Verdict_unknown_bin] = "unknown bin",
+};
+
+static const char *const standings[] = {
+    [touchdown_Standing_too_few] = "too few dies to judge",
+    [touchdown_Standing_in_line] = "in line",
+    [touchdown_Standing_low] = "low",
+    [touchdown_Standing_high] = "high",
+};
+
+static void print_refusals(const touchdown_Counter *counter, long step,
+                           touchdown_DieOrNoneSlice dies) {
+  touchdown_VerdictSlice verdicts = touchdown_Counter_verdicts(counter);
+  for (size_t site = 0; site < verdicts.size; site++) {
+    const char *reason = refusals[verdicts.data[site]];
+    if (!reason) continue;
+    touchdown_Die die = dies.data[site].value;
+    printf("  touchdown %ld: site %zu: refused (%" PRId32 ", %" PRId32 ") in bin %" PRId32 ": %s\n",
+           step, site, die.x, die.y, die.bin, reason);
+  }
+}
+
+static void print_flag(const touchdown_Counter *counter, long step, bool is_skewed) {
+  printf("  touchdown %ld: skew flag %s", step, is_skewed ? "up" : "down");
+  for (size_t site = 0; site < touchdown_Counter_site_counts(counter).size; site++) {
+    touchdown_Standing standing = touchdown_Counter_standing(counter, (int64_t)site).value;
+    if (standing == touchdown_Standing_low || standing == touchdown_Standing_high) {
+      printf(", site %zu %s", site, standings[standing]);
+    }
+  }
+  putchar('\n');
+}
+
+static void print_counts(const touchdown_Counter *counter) {
+  printf("  accepted: %" PRId64 "\n", touchdown_Counter_accepted(counter));
+
+  touchdown_IntSlice bins = touchdown_Counter_bin_counts(counter);
+  for (size_t bin = 0; bin < bins.size; bin++) {
+    if (bins.data[bin] > 0) printf("  bin %zu: %" PRId64 "\n", bin, bins.data[bin]);
+  }
+
+  touchdown_TallySlice sites = touchdown_Counter_site_counts(counter);
+  for (size_t site = 0; site < sites.size; site++) {
+    touchdown_Standing standing = touchdown_Counter_standing(counter, (int64_t)site).value;
+    printf("  site %zu: %" PRId64 " passed, %" PRId64 " failed, %s\n", site,
+           sites.data[site].passed, sites.data[site].failed, standings[standing]);
+  }
+}
+
+static void probe_wafer(touchdown_Counter *counter, Recording *recording) {
+  touchdown_DieOrNoneSlice dies = {recording->dies, recording->setup.site_count};
+  bool was_skewed = false;
+
+  for (long step = 1; recording_next_touchdown(recording); step++) {
+    touchdown_ReportOrTouchdownProblem result = touchdown_Counter_touchdown(counter, dies);
+    // It only fails without an entry for each site, and the recording always gives those.
+    if (result.kind != touchdown_ReportOrTouchdownProblem_ok) abort();
+
+    if (result.ok.refused > 0) print_refusals(counter, step, dies);
+    if (result.ok.is_skewed != was_skewed) print_flag(counter, step, result.ok.is_skewed);
+    was_skewed = result.ok.is_skewed;
+  }
+}
+
+int main(int argc, char **argv) {
+  if (argc != 2) {
+    fputs("usage: replay RECORDING\n", stderr);
+    return 2;
+  }
+
+  Recording recording = recording_open(argv[1]);
+  touchdown_CounterOrSetupProblem made = touchdown_Counter_new(&recording.setup);
+  if (made.kind == touchdown_CounterOrSetupProblem_failed) {
+    fprintf(stderr, "%s: %s\n", argv[1], setup_problems[made.failed]);
+    recording_close(&recording);
+    return 1;
+  }
+
+  touchdown_Counter *counter = &made.ok;
+  for (long wafer = 1; recording_next_wafer(&recording); wafer++) {
+    printf("wafer %ld\n", wafer);
+    probe_wafer(counter, &recording);
+    print_counts(counter);
+    touchdown_Counter_next_wafer(counter);
+  }
+
+  touchdown_drop_Counter(counter);
+  recording_close(&recording);
+  if (fflush(stdout) != 0 || ferror(stdout)) {
+    perror("can't write the report");
+    return 1;
+  }
+}
