@@ -148,9 +148,51 @@ static void test_a_bad_setup_is_a_failure(void) {
   EXPECT(made.failed == touchdown_SetupProblem_no_sites);
 }
 
+// Probes a square wafer of 16.8 million dies twice over. Every die passes but the last site's.
+static void test_a_huge_wafer(uint16_t site_count) {
+  enum { SIDE = 4096, DIE_COUNT = SIDE * SIDE };
+  uint8_t *has_die = malloc(DIE_COUNT);
+  touchdown_DieOrNone *dies = malloc(site_count * sizeof *dies);
+  EXPECT(has_die && dies);
+  memset(has_die, 1, DIE_COUNT);
+  touchdown_Setup setup = small_setup();
+  setup.layout = (touchdown_Layout){.columns = SIDE, .rows = SIDE, .has_die = {has_die, DIE_COUNT}};
+  setup.site_count = site_count;
+  touchdown_Counter counter = new_counter(setup);
+  long calls_after_setup = heap_calls;
+
+  int64_t refused = 0;
+  for (int lap = 0; lap < 2; lap++) {
+    for (int32_t next = 0; next < DIE_COUNT;) {
+      for (int site = 0; site < site_count; site++, next++) {
+        int32_t bin = site == site_count - 1 ? FAIL_BIN : PASS_BIN;
+        dies[site] = next < DIE_COUNT ? die(next % SIDE, next / SIDE, bin) : no_die;
+      }
+      touchdown_ReportOrTouchdownProblem result =
+          touchdown_Counter_touchdown(&counter, (touchdown_DieOrNoneSlice){dies, site_count});
+      EXPECT(result.kind == touchdown_ReportOrTouchdownProblem_ok && result.ok.is_skewed);
+      refused += result.ok.refused;
+    }
+    EXPECT(refused == lap * DIE_COUNT);
+  }
+
+  touchdown_IntSlice bins = touchdown_Counter_bin_counts(&counter);
+  EXPECT(touchdown_Counter_accepted(&counter) == DIE_COUNT);
+  EXPECT(bins.data[FAIL_BIN] == DIE_COUNT / site_count);
+  EXPECT(bins.data[PASS_BIN] == DIE_COUNT - DIE_COUNT / site_count);
+  EXPECT(touchdown_Counter_standing(&counter, site_count - 1).value == touchdown_Standing_low);
+  EXPECT(heap_calls == calls_after_setup);
+
+  touchdown_drop_Counter(&counter);
+  free(dies);
+  free(has_die);
+}
+
 int main(void) {
   test_every_outcome_leaves_the_heap_alone();
   test_the_counter_keeps_its_own_setup();
   test_a_bad_setup_is_a_failure();
+  test_a_huge_wafer(16);
+  test_a_huge_wafer(UINT16_MAX);
   EXPECT(live_blocks == 0);
 }
