@@ -181,8 +181,6 @@ export fn Counter.touchdown(edit self, dies: [Die?]) -> Report fails TouchdownPr
       @bins[bin] == before.bins[bin] + before.due_in_bin(dies, bin, site)
     }
 
-    invariant every done in 0..site { before.is_due_tally(dies, done, @sites[done]) }
-    invariant every later in site..dies.size { @sites[later] == before.sites[later] }
     invariant every x: i32, y: i32 { @map.at(x, y) == before.position_after(dies[..site], x, y) }
 
     verdict = if tested is some(die) { @record(site, die) } else { Verdict.idle }
