@@ -21,3 +21,13 @@
    configured gap, over at least the minimum sample.
 6. A new wafer starts from nothing.
 7. A touchdown never allocates or frees memory, and never stops the control loop.
+
+## Other rules
+- A die with an unknown bin isn't marked as counted, so it can be reported again.
+- If a die has several faults, `off_map` comes first, then `duplicate`, then `unknown_bin`.
+- If two sites name one die in a touchdown, the lower site is taken first.
+- A touchdown without exactly one entry for each site fails whole, and changes nothing.
+- A setup needs a map of at least one position, 1 to 65,535 sites, a bin, a gap from 0 to 10,000 and
+  a minimum sample of at least 1. A different map or probe card needs a new counter.
+- The replay exits with 0 whatever it refused or flagged, and with 2 if it's called wrongly. A damaged
+  line stops it with 1, and that wafer gets no totals. It lists only the bins that have dies.
