@@ -38,6 +38,57 @@ wafer 2
   site 0: 0 passed, 0 failed, too few dies to judge
   site 1: 0 passed, 0 failed, too few dies to judge" ""
 
+# The map has no symmetry, and its origin's x and y differ. So if it's shifted, flipped or turned,
+# other dies are refused. The first four reports are its dies, and the rest are just beside them.
+check 0 "\
+wafer 1
+  touchdown 5: site 0: refused (-1, 10) in bin 0: off the map
+  touchdown 6: site 0: refused (-3, 11) in bin 0: off the map
+  touchdown 7: site 0: refused (-4, 10) in bin 0: off the map
+  touchdown 8: site 0: refused (0, 11) in bin 0: off the map
+  touchdown 9: site 0: refused (-2, 9) in bin 0: off the map
+  touchdown 10: site 0: refused (-2, 12) in bin 0: off the map
+  touchdown 11: site 0: refused (10, -3) in bin 0: off the map
+  accepted: 4
+  bin 0: 4
+  site 0: 4 passed, 0 failed, too few dies to judge" "" <<END
+sites 1
+bins P
+skew 0 1
+origin -3 10
+row oo.
+row .oo
+wafer
+$(printf 'touchdown %s,0\n' -3,10 -2,10 -2,11 -1,11 -1,10 -3,11 -4,10 0,11 -2,9 -2,12 10,-3)
+END
+
+# The ends of each range are read in full. A die that's 65,536 away isn't taken for one on the map.
+check 0 "\
+wafer 1
+  touchdown 1: site 1: refused (-2147418112, 2147483647) in bin 0: off the map
+  touchdown 2: site 0: refused (-2147483647, 2147483647) in bin 65536: unknown bin
+  touchdown 2: site 1: refused (-2147483647, 2147483647) in bin -2147483648: unknown bin
+  accepted: 1
+  bin 0: 1
+  site 0: 0 passed, 1 failed, too few dies to judge
+  site 1: 0 passed, 0 failed, too few dies to judge" "" <<END
+sites 2
+bins F
+skew 10000 9223372036854775807
+origin -2147483648 2147483647
+row oo
+wafer
+touchdown -2147483648,2147483647,0 -2147418112,2147483647,0
+touchdown -2147483647,2147483647,65536 -2147483647,2147483647,-2147483648
+END
+
+# Tabs separate words, a number with leading zeros isn't octal, and the last line needs no newline.
+printf 'sites\t1\nbins P\nskew 0 1\norigin 10\t8\n\trow o\nwafer\ntouchdown +010,008,0' | check 0 "\
+wafer 1
+  accepted: 1
+  bin 0: 1
+  site 0: 1 passed, 0 failed, too few dies to judge" ""
+
 # A damaged touchdown stops the replay, and its wafer gets no totals.
 bad_touchdown() { printf "${setup}wafer\n$1\n" | check 1 "wafer 1" "run:8: $2"; }
 bad_touchdown 'touchdown 0,0,1' "the line has too few words"
