@@ -6,16 +6,23 @@ replay=$1
 work=$(mktemp -d)
 trap 'rm -r "$work"' EXIT
 
+# Prints the text with a newline at its end, or nothing if it's empty.
+as_lines() { [ -z "$1" ] || printf '%s\n' "$1"; }
+
+# Takes the status, output and error message to expect, and then the command to run.
+check_command() {
+  { echo "status $1"; as_lines "$2"; echo "errors:"; as_lines "$3"; } >"$work/expected"
+  shift 3
+  status=0
+  "$@" >"$work/out" 2>"$work/error" || status=$?
+  { echo "status $status"; cat "$work/out"; echo "errors:"; sed "s|^$work/||" "$work/error"; } |
+    diff -u "$work/expected" - >&2
+}
+
 # Replays the recording on standard input, and expects this status, output and error message.
 check() {
   cat >"$work/run"
-  status=0
-  "$replay" "$work/run" >"$work/out" 2>"$work/error" || status=$?
-  out=$(cat "$work/out")
-  error=$(sed "s|^$work/||" "$work/error")
-  [ "$status" = "$1" ] && [ "$out" = "$2" ] && [ "$error" = "$3" ] && return
-  printf 'expected status %s:\n%s\n%s\nbut got %s:\n%s\n%s\n' "$@" "$status" "$out" "$error" >&2
-  exit 1
+  check_command "$@" "$replay" "$work/run"
 }
 
 check 0 "$(cat recordings/stuck_needle.expected)" "" <recordings/stuck_needle.txt
@@ -109,3 +116,18 @@ bad_setup 's/5000/10001/' "run: skew needs a gap up to 10000, and a sample of 1 
 bad_setup 's/oo\./oo/' "run:6: the rows differ in length"
 bad_setup 's/oo\./oox/' "run:6: expected o or . for each position"
 bad_setup 's/row oo\./touchdown - -/' "run:6: expected a 'wafer' line"
+
+# It takes exactly one argument.
+demo=recordings/stuck_needle.txt
+check_command 2 "" "usage: replay RECORDING" "$replay"
+check_command 2 "" "usage: replay RECORDING" "$replay" $demo $demo
+
+# A recording that can't be opened or read doesn't pass for an empty one.
+check_command 1 "" "missing: No such file or directory" "$replay" "$work/missing"
+check_command 1 "" "recordings: Is a directory" "$replay" recordings
+
+# A report that's lost is a failure. With a buffer of one line, no write is left to fail at the end.
+to_full_disk() { "$@" >/dev/full; }
+no_space="can't write the report: No space left on device"
+check_command 1 "" "$no_space" to_full_disk "$replay" $demo
+check_command 1 "" "$no_space" to_full_disk stdbuf -oL "$replay" $demo
