@@ -45,6 +45,21 @@ wafer 2
   site 0: 0 passed, 0 failed, too few dies to judge
   site 1: 0 passed, 0 failed, too few dies to judge" ""
 
+# A needle that stays stuck raises the flag again on the next wafer.
+stuck_wafer='wafer\ntouchdown 0,0,0 1,0,1\n'
+stuck_report="\
+  touchdown 1: skew flag up, site 0 low, site 1 high
+  accepted: 2
+  bin 0: 1
+  bin 1: 1
+  site 0: 0 passed, 1 failed, low
+  site 1: 1 passed, 0 failed, high"
+printf "$setup$stuck_wafer$stuck_wafer" | check 0 "\
+wafer 1
+$stuck_report
+wafer 2
+$stuck_report" ""
+
 # The map has no symmetry, and its origin's x and y differ. So if it's shifted, flipped or turned,
 # other dies are refused. The first four reports are its dies, and the rest are just beside them.
 check 0 "\
@@ -103,19 +118,38 @@ bad_touchdown 'touchdown 9,9,1 - -' "the line has too many words"
 bad_touchdown 'touchdown 0,0 -' "expected x,y,bin or -"
 bad_touchdown 'touchdown 0,0,1 -\000 -' "the line has a zero byte"
 bad_touchdown 'touchdwn 0,0,1 -' "expected a 'touchdown' or 'wafer' line"
-for die in 4294967296,0,1 0,,1 0,0,1,1 0,0,1x; do
+bad_touchdown 'wafers' "expected a 'touchdown' or 'wafer' line"
+for die in 4294967296,0,1 2147483648,0,1 0,-2147483649,1 0,0,4294967297 0x0,0,1 0,,1 0,0,1,1 \
+  0,0,1x; do
   bad_touchdown "touchdown $die -" "expected a number from -2147483648 to 2147483647"
 done
+
+# The wafers before the damage keep their totals. Blank lines and comments count as lines.
+printf "$setup$stuck_wafer\n# Next\nwafer\ntouchdown 0,0\n" | check 1 "\
+wafer 1
+$stuck_report
+wafer 2" "run:12: expected x,y,bin or -"
 
 # Each of these edits one line of the setup.
 bad_setup() { printf "$setup" | sed "$1" | check 1 "" "$2"; }
 bad_setup 's/sites 2/sites 65538/' "run:1: expected a number from 1 to 65535"
+bad_setup 's/sites 2/sites 0/' "run:1: expected a number from 1 to 65535"
 bad_setup 's/FP/FX/' "run:2: expected P or F for each bin"
+bad_setup 's/FP/F P/' "run:2: the line has too many words"
 bad_setup '/skew/d' "run:3: expected a 'skew' line"
 bad_setup 's/5000/10001/' "run: skew needs a gap up to 10000, and a sample of 1 or more"
+bad_setup 's/5000 1/5000 0/' "run: skew needs a gap up to 10000, and a sample of 1 or more"
+for skew in '-1 1' '5000 -1' '5000 9223372036854775808'; do
+  bad_setup "s/5000 1/$skew/" "run:3: expected a number from 0 to 9223372036854775807"
+done
+bad_setup 's/origin 0 0/origin 0/' "run:4: the line has too few words"
+bad_setup '/row/d' "run:4: expected a 'row' line"
 bad_setup 's/oo\./oo/' "run:6: the rows differ in length"
+bad_setup 's/oo\./oo.o/' "run:6: the rows differ in length"
+bad_setup 's/oo\./oo. o/' "run:6: the line has too many words"
 bad_setup 's/oo\./oox/' "run:6: expected o or . for each position"
 bad_setup 's/row oo\./touchdown - -/' "run:6: expected a 'wafer' line"
+check 1 "" "run:0: expected a 'sites' line" </dev/null
 
 # It takes exactly one argument.
 demo=recordings/stuck_needle.txt
