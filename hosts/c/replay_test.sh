@@ -111,6 +111,32 @@ wafer 1
   bin 0: 1
   site 0: 1 passed, 0 failed, too few dies to judge" ""
 
+# The most sites, on two rows of as many dies. Only the last site fails, in the last of 300 bins.
+awk 'BEGIN {
+  sites = 65535
+  printf "sites %d\nbins ", sites
+  for (bin = 0; bin < 299; bin++) printf "P"
+  printf "F\nskew 5000 2\norigin 0 7\n"
+  for (y = 7; y <= 8; y++) {
+    printf "row "
+    for (x = 0; x < sites; x++) printf "o"
+    print ""
+  }
+  print "wafer"
+  for (y = 7; y <= 8; y++) {
+    printf "touchdown"
+    for (x = 0; x < sites; x++) printf " %d,%d,%d", x, y, x == sites - 1 ? 299 : 0
+    print ""
+  }
+}' | check 0 "\
+wafer 1
+  touchdown 2: skew flag up, site 65534 low
+  accepted: 131070
+  bin 0: 131068
+  bin 299: 2
+$(seq -f '  site %.0f: 2 passed, 0 failed, in line' 0 65533)
+  site 65534: 0 passed, 2 failed, low" ""
+
 # A damaged touchdown stops the replay, and its wafer gets no totals.
 bad_touchdown() { printf "${setup}wafer\n$1\n" | check 1 "wafer 1" "run:8: $2"; }
 bad_touchdown 'touchdown 0,0,1' "the line has too few words"
