@@ -19,7 +19,7 @@
 4. No good result is lost: any other die is counted, in its own bin and for its own site.
 5. The skew flag is up exactly when some site's yield differs from the rest's by more than the
    configured gap, over at least the minimum sample.
-6. A new wafer starts from nothing.
+6. A new wafer starts from nothing, and no call changes the setup.
 7. A touchdown never allocates or frees memory, and never stops the control loop.
 
 ## Other rules

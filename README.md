@@ -87,7 +87,9 @@ For every setup and every touchdown:
   says which. Any other die adds one to its own bin, and to its own site's passes or fails.
 - The flag is up exactly when a site's yield differs from that of the others pooled by more than the
   gap, and both have the minimum sample. Nothing is rounded.
-- A new wafer starts from nothing, with the same setup.
+- A new wafer starts from nothing.
+- The setup never changes. A touchdown and a new wafer both keep the map, the sites, the grades and
+  the skew rule.
 - A touchdown never allocates, frees or panics, and it always returns. Starting a new wafer doesn't
   use the heap either.
 

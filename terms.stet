@@ -3,6 +3,17 @@
 
 part of touchdown
 
+// Each export that edits a counter claims this for itself, and hosts/c/header_test.sh checks that
+// none is left out. One `claim every method` would do, but the C header lists those as not proved.
+spec fn Counter.has_setup_of(self, other: Counter) -> Bool {
+  @grades == other.grades
+    and @skew_rule == other.skew_rule
+    and @sites.size == other.sites.size
+    and every x: i32, y: i32 {
+      (@map.at(x, y) == :no_die) == (other.map.at(x, y) == :no_die)
+    }
+}
+
 // What's at (x, y) once these dies have been reported.
 spec fn Counter.position_after(self, dies: [Die?], x: i32, y: i32) -> Position {
   is_binned = any tested in dies {

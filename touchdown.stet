@@ -51,10 +51,6 @@ pub type Counter {
 }
   claim @bins.size == @grades.size and @last_verdicts.size == @sites.size
   claim @skew_rule.is_valid()
-  // **The setup never changes.**
-  claim every method {
-    @grades == old @grades and @skew_rule == old @skew_rule and @sites.size == old @sites.size
-  }
   // **The counts add up,** to the number of different dies that were accepted.
   claim @total.dies() == @map.counted_dies()
   claim @bins.sum() == @total.dies()
@@ -101,6 +97,9 @@ export fn Counter.next_wafer(edit self) {
   claim never allocates
   claim never frees
 
+  // **The setup never changes.**
+  claim @has_setup_of(old self)
+
   // **A new wafer starts from nothing.**
   claim @accepted() == 0 and not @is_skewed()
   claim every count in @bin_counts() { count == 0 }
@@ -128,6 +127,9 @@ export fn Counter.touchdown(edit self, dies: [Die?]) -> Report fails TouchdownPr
 
   claim fails == (dies.size != before.sites.size)
   claim if fails { identical(self, before) }
+
+  // **The setup never changes.**
+  claim @has_setup_of(old self)
 
   // **Every die is answered for.**
   claim if succeeds {

@@ -5,6 +5,8 @@ set -eu
 dist=dist/test
 stet release touchdown.stet --lib c -o $dist
 
+hosts/c/header_test.sh $dist/touchdown.h
+
 compile() {
   program=$1
   shift
