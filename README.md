@@ -81,13 +81,15 @@ The lines come in this order. Blank ones, and those that start with `#`, are ski
 
 ## What's proved
 For every setup and every touchdown:
+- A setup is refused exactly when it breaks a limit in NOTES.md, and the problem that it's given is
+  one that it has.
 - The bin counts add up to the number of dies accepted on this wafer, and so do the site counts.
 - No die is counted twice on a wafer, even if two sites name it at once.
 - A die that's off the map, already counted or in an unknown bin changes no count, and its verdict
   says which. Any other die adds one to its own bin, and to its own site's passes or fails.
 - The flag is up exactly when a site's yield differs from that of the others pooled by more than the
   gap, and both have the minimum sample. Nothing is rounded.
-- A new wafer starts from nothing.
+- A new counter, and each new wafer, starts from nothing: no counts, no flag and no verdicts.
 - The setup never changes. A touchdown and a new wafer both keep the map, the sites, the grades and
   the skew rule.
 - A touchdown never allocates, frees or panics, and it always returns. Starting a new wafer doesn't
@@ -96,6 +98,6 @@ For every setup and every touchdown:
 Those hold while C passes true sizes and a live counter, and leaves the counter's memory alone.
 
 ## What's only tested
-The replay program and its reader of recordings, the calls through the C header, and which problem a
-refused setup is given. test/hosts.sh also counts the built library's calls of malloc and free, on
+The replay program and its reader of recordings, and the calls through the C header.
+test/hosts.sh also counts the built library's calls of malloc and free, on
 wafers of up to 16 million dies. model.tests compares the counter with a plain log of dies.

@@ -14,6 +14,15 @@ spec fn Counter.has_setup_of(self, other: Counter) -> Bool {
     }
 }
 
+// Whether all that C can ask for shows a wafer that hasn't been touched.
+spec fn Counter.is_blank(self) -> Bool {
+  @accepted() == 0
+    and not @is_skewed()
+    and @bin_counts().all(count => count == 0)
+    and @site_counts().all(site => site == Tally { passed: 0, failed: 0 })
+    and @verdicts().all(verdict => verdict == :idle)
+}
+
 // What's at (x, y) once these dies have been reported.
 spec fn Counter.position_after(self, dies: [Die?], x: i32, y: i32) -> Position {
   is_binned = any tested in dies {

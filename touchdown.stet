@@ -66,9 +66,17 @@ export fn Counter.new(setup: Setup) -> Counter fails SetupProblem {
       and 0 <= setup.skew_rule.max_gap <= 10_000
       and setup.skew_rule.min_sample > 0)
 
+  // A refused setup really has the problem that it's given.
+  claim if fails :bad_layout { not setup.layout.is_rectangle() }
+  claim if fails :no_sites { setup.site_count == 0 }
+  claim if fails :no_bins { setup.grades.size == 0 }
+  claim if fails :bad_skew_rule {
+    not 0 <= setup.skew_rule.max_gap <= 10_000 or setup.skew_rule.min_sample <= 0
+  }
+
+  claim if succeeds { result.is_blank() }
   claim if succeeds {
-    result.accepted() == 0
-      and result.grades == setup.grades
+    result.grades == setup.grades
       and result.skew_rule == setup.skew_rule
       and result.sites.size == setup.site_count
       and every x: i32, y: i32 {
@@ -101,9 +109,7 @@ export fn Counter.next_wafer(edit self) {
   claim @has_setup_of(old self)
 
   // **A new wafer starts from nothing.**
-  claim @accepted() == 0 and not @is_skewed()
-  claim every count in @bin_counts() { count == 0 }
-  claim every site in @site_counts() { site == Tally { passed: 0, failed: 0 } }
+  claim @is_blank()
   claim every x: i32, y: i32 {
     @map.at(x, y) == if (old @map).at(x, y) == :no_die { :no_die } else { :uncounted }
   }
