@@ -174,6 +174,23 @@ export fn Counter.touchdown(edit self, dies: [Die?]) -> Report fails TouchdownPr
     }
   }
 
+  claim if succeeds {
+    every site in 0..dies.size, earlier in 0..site {
+      if @verdicts()[site] == :accepted and @verdicts()[earlier] == :accepted {
+        dies[site] is some(a) and dies[earlier] is some(b) and (a.x != b.x or a.y != b.y)
+      }
+    }
+  }
+
+  // **No good result is lost.** A die on the map that's reported in a known bin ends up counted.
+  claim if succeeds {
+    every tested in dies {
+      if tested is some(die) and 0 <= die.bin < @grades.size {
+        before.map.at(die.x, die.y) == :no_die or @map.at(die.x, die.y) == :counted
+      }
+    }
+  }
+
   claim if succeeds { result.is_skewed == @is_skewed() }
 
   if dies.size != @sites.size { fail :wrong_site_count }
@@ -200,20 +217,40 @@ export fn Counter.touchdown(edit self, dies: [Die?]) -> Report fails TouchdownPr
 }
 
 // A verdict for each site, from this wafer's last touchdown that didn't fail.
-export fn Counter.verdicts(self) -> [Verdict] { @last_verdicts }
+export fn Counter.verdicts(self) -> [Verdict] {
+  claim result.size == @sites.size
+
+  @last_verdicts
+}
 
 // How many dies have been accepted on this wafer.
-export fn Counter.accepted(self) -> Size { @total.passed + @total.failed }
+export fn Counter.accepted(self) -> Size {
+  claim result == @map.counted_dies()
+
+  @total.passed + @total.failed
+}
 
 // How many of this wafer's dies are in each bin.
-export fn Counter.bin_counts(self) -> [Size] { @bins }
+export fn Counter.bin_counts(self) -> [Size] {
+  claim result.size == @grades.size and result.sum() == @accepted()
+
+  @bins
+}
 
 // How many of this wafer's dies have passed and failed at each site.
-export fn Counter.site_counts(self) -> [Tally] { @sites }
+export fn Counter.site_counts(self) -> [Tally] {
+  claim result.size == @sites.size
+  claim result.sum(site => site.passed) + result.sum(site => site.failed) == @accepted()
+
+  @sites
+}
 
 // The skew flag, which is up while any site's standing is `low` or `high`.
 export fn Counter.is_skewed(self) -> Bool {
   claim result == any site in 0..@sites.size { @demanded_standing(site) is :low | :high }
+
+  // A wafer whose dies all pass, or all fail, never has the probe card blamed for it.
+  claim if @total.failed == 0 or @total.passed == 0 { not result }
 
   @sites.any(site => @standing_of(site) is :low | :high)
 }
