@@ -1,13 +1,28 @@
 // Tests the library as C sees it. The linker's --wrap sends its use of the heap through this file.
+#include <signal.h>
 #include <stdio.h>
 #include <stdlib.h>
 #include <string.h>
+#include <sys/resource.h>
+#include <sys/wait.h>
+#include <unistd.h>
 
 #include "touchdown.h"
 
 // Without this, a thread's first touchdown could allocate in the library's runtime.
 #ifndef touchdown_stet_finishes_Counter_touchdown
 #error "a touchdown has to return without a panic or any use of the heap"
+#endif
+
+// A control loop makes these calls between touchdowns, so they have to be as safe.
+#if !defined touchdown_stet_finishes_Counter_verdicts ||    \
+    !defined touchdown_stet_finishes_Counter_accepted ||    \
+    !defined touchdown_stet_finishes_Counter_bin_counts ||  \
+    !defined touchdown_stet_finishes_Counter_site_counts || \
+    !defined touchdown_stet_finishes_Counter_is_skewed ||   \
+    !defined touchdown_stet_finishes_Counter_standing ||    \
+    !defined touchdown_stet_finishes_Counter_next_wafer
+#error "reading a counter or starting a wafer has to return without a panic or any use of the heap"
 #endif
 
 #define EXPECT(condition) expect(condition, #condition, __LINE__)
@@ -20,6 +35,7 @@ static void expect(bool holds, const char *condition, int line) {
 
 // These are volatile since the compiler assumes that malloc and free change no variable.
 static volatile long heap_calls, live_blocks;
+static volatile bool is_heap_full;
 
 void *__real_malloc(size_t size);
 void *__real_calloc(size_t count, size_t size);
@@ -33,17 +49,17 @@ static void note_heap_call(int new_blocks) {
 
 void *__wrap_malloc(size_t size) {
   note_heap_call(1);
-  return __real_malloc(size);
+  return is_heap_full ? NULL : __real_malloc(size);
 }
 
 void *__wrap_calloc(size_t count, size_t size) {
   note_heap_call(1);
-  return __real_calloc(count, size);
+  return is_heap_full ? NULL : __real_calloc(count, size);
 }
 
 void *__wrap_realloc(void *block, size_t size) {
   note_heap_call(block ? 0 : 1);
-  return __real_realloc(block, size);
+  return is_heap_full ? NULL : __real_realloc(block, size);
 }
 
 void __wrap_free(void *block) {
@@ -103,7 +119,7 @@ static void test_every_outcome_leaves_the_heap_alone(void) {
   EXPECT(verdicts_are(&counter, touchdown_Verdict_duplicate, touchdown_Verdict_off_map));
   EXPECT(touch(&counter, die(1, 0, BIN_COUNT), die(-1, 0, FAIL_BIN)).refused == 1);
   EXPECT(verdicts_are(&counter, touchdown_Verdict_unknown_bin, touchdown_Verdict_accepted));
-  EXPECT(touch(&counter, no_die, no_die).is_skewed);
+  EXPECT(touch(&counter, no_die, no_die).is_skewed && touchdown_Counter_is_skewed(&counter));
   EXPECT(touchdown_Counter_touchdown(&counter, (touchdown_DieOrNoneSlice){NULL, 0}).kind ==
          touchdown_ReportOrTouchdownProblem_failed);
 
@@ -117,7 +133,7 @@ static void test_every_outcome_leaves_the_heap_alone(void) {
   EXPECT(!touchdown_Counter_standing(&counter, 2).is_some);
 
   touchdown_Counter_next_wafer(&counter);
-  EXPECT(touchdown_Counter_accepted(&counter) == 0);
+  EXPECT(touchdown_Counter_accepted(&counter) == 0 && !touchdown_Counter_is_skewed(&counter));
   EXPECT(touch(&counter, die(0, 0, PASS_BIN), no_die).refused == 0);
 
   EXPECT(heap_calls == calls_after_setup);
@@ -140,12 +156,83 @@ static void test_the_counter_keeps_its_own_setup(void) {
   touchdown_drop_Counter(&counter);
 }
 
+// The map has no symmetry, so this fails if C and the library disagree on which field is which.
+static void test_x_and_y_are_kept_apart(void) {
+  static const uint8_t has_die[] = {1, 1, 0, 0, 1, 1};
+  touchdown_Setup setup = small_setup();
+  setup.layout = (touchdown_Layout){
+      .min_x = -3, .min_y = 10, .columns = 3, .rows = 2, .has_die = {has_die, 6}};
+  touchdown_Counter counter = new_counter(setup);
+
+  touch(&counter, die(-3, 10, PASS_BIN), die(10, -3, PASS_BIN));
+  EXPECT(verdicts_are(&counter, touchdown_Verdict_accepted, touchdown_Verdict_off_map));
+  touch(&counter, die(-1, 10, PASS_BIN), die(-1, 11, PASS_BIN));
+  EXPECT(verdicts_are(&counter, touchdown_Verdict_off_map, touchdown_Verdict_accepted));
+  touchdown_drop_Counter(&counter);
+}
+
+// A control loop that reuses its buffer may clear only `is_some`.
+static void test_an_idle_site_is_not_counted_for_its_old_die(void) {
+  touchdown_Counter counter = new_counter(small_setup());
+  touchdown_DieOrNone stale = die(0, 0, PASS_BIN);
+  stale.is_some = false;
+
+  EXPECT(touch(&counter, stale, stale).refused == 0);
+  EXPECT(verdicts_are(&counter, touchdown_Verdict_idle, touchdown_Verdict_idle));
+  EXPECT(touchdown_Counter_accepted(&counter) == 0);
+  touchdown_drop_Counter(&counter);
+}
+
+// C has nothing to drop after a refusal, so one mustn't hold any memory.
+static bool is_refused(touchdown_Setup setup, touchdown_SetupProblem problem) {
+  long blocks_before = live_blocks;
+  touchdown_CounterOrSetupProblem made = touchdown_Counter_new(&setup);
+  return made.kind == touchdown_CounterOrSetupProblem_failed && made.failed == problem &&
+         live_blocks == blocks_before;
+}
+
 static void test_a_bad_setup_is_a_failure(void) {
   touchdown_Setup setup = small_setup();
+  setup.layout.has_die.size = 8;
+  EXPECT(is_refused(setup, touchdown_SetupProblem_bad_layout));
+
+  setup = small_setup();
   setup.site_count = 0;
-  touchdown_CounterOrSetupProblem made = touchdown_Counter_new(&setup);
-  EXPECT(made.kind == touchdown_CounterOrSetupProblem_failed);
-  EXPECT(made.failed == touchdown_SetupProblem_no_sites);
+  EXPECT(is_refused(setup, touchdown_SetupProblem_no_sites));
+
+  setup = small_setup();
+  setup.grades = (touchdown_GradeSlice){NULL, 0};
+  EXPECT(is_refused(setup, touchdown_SetupProblem_no_bins));
+
+  setup = small_setup();
+  setup.skew_rule.max_gap = -1;
+  EXPECT(is_refused(setup, touchdown_SetupProblem_bad_skew_rule));
+}
+
+// Whether making a counter aborts. It's tried in a child, which leaves no message or core file.
+static bool new_counter_aborts(touchdown_Setup setup, bool has_memory) {
+  pid_t child = fork();
+  EXPECT(child >= 0);
+  if (child == 0) {
+    close(STDERR_FILENO);
+    setrlimit(RLIMIT_CORE, &(struct rlimit){0, 0});
+    is_heap_full = !has_memory;
+    touchdown_Counter_new(&setup);
+    _exit(0);
+  }
+
+  int status;
+  EXPECT(waitpid(child, &status, 0) == child);
+  return WIFSIGNALED(status) && WTERMSIG(status) == SIGABRT;
+}
+
+static void test_a_counter_needs_memory_and_real_grades(void) {
+  touchdown_Setup setup = small_setup();
+  EXPECT(!new_counter_aborts(setup, true));
+  EXPECT(new_counter_aborts(setup, false));
+
+  setup.grades = (touchdown_GradeSlice){(touchdown_Grade[]){touchdown_Grade_passing, 2}, 2};
+  EXPECT(new_counter_aborts(setup, true));
 }
 
 // Probes a square wafer of 16.8 million dies twice over. Every die passes but the last site's.
@@ -191,7 +278,10 @@ static void test_a_huge_wafer(uint16_t site_count) {
 int main(void) {
   test_every_outcome_leaves_the_heap_alone();
   test_the_counter_keeps_its_own_setup();
+  test_x_and_y_are_kept_apart();
+  test_an_idle_site_is_not_counted_for_its_old_die();
   test_a_bad_setup_is_a_failure();
+  test_a_counter_needs_memory_and_real_grades();
   test_a_huge_wafer(16);
   test_a_huge_wafer(UINT16_MAX);
   EXPECT(live_blocks == 0);
