@@ -1,0 +1,44 @@
+#!/bin/sh
+# Does what README.md tells a reader to do, with the text taken from there. It starts in the
+# project's folder, and works in a copy, so that no earlier build can stand in for a missing step.
+set -eu
+
+work=$(mktemp -d)
+trap 'rm -r "$work"' EXIT
+cp -R README.md ./*.stet ./*.tests hosts recordings "$work"
+cd "$work"
+
+fail() {
+  printf 'README.md: %s, but printed:\n%s\n' "$1" "$2" >&2
+  exit 1
+}
+
+# Prints the lines of the block that's in this language.
+block() { sed -n "/^\`\`\`$1\$/,/^\`\`\`\$/p" README.md | sed '1d;$d'; }
+
+# The last command under "Try it" prints what's shown, where a line with … stands for any lines.
+block sh | sed '$d' | sh -eu
+report=$(block sh | tail -n 1 | sh -eu)
+case $report in
+  $(block text | sed 's/^ *…$/*/')) ;;
+  *) fail "the replay should print what's shown" "$report" ;;
+esac
+
+# The C example is built by the same command, in place of the two C files, and has no warnings.
+block c >example.c
+block sh | grep '^cc ' |
+  sed 's|hosts/c/.*\.c|-Wall -Wextra -Werror example.c|; s|dist/replay|example|' | sh -eu
+output=$(./example)
+[ "$output" = "site 1 was off the map" ] ||
+  fail "the C example should find site 1 off the map" "$output"
+
+# The sample lines under "Recordings" make a recording, whose one die is on its map and passes.
+sed -n '/^## Recordings/,/^## /s/^| `\([^`]*\)` |.*/\1/p' README.md >sample.txt
+report=$(dist/replay sample.txt)
+[ "$report" = "\
+wafer 1
+  accepted: 1
+  bin 1: 1
+  site 0: 1 passed, 0 failed, too few dies to judge
+  site 1: 0 passed, 0 failed, too few dies to judge" ] ||
+  fail "the sample should count a die" "$report"
