@@ -11,6 +11,8 @@
 - **Is skew judged over a wafer or a lot?** Over the current wafer, like the counts. A needle that
   sticks late in a wafer is diluted by its good dies, and may only show on the next one.
 - **Can a die be retested?** No. The first result that's counted stands, and a retest is a duplicate.
+- **Must a recording's last line end in a newline?** No, since editors often leave it off. So a file
+  that's cut off inside its very last number, such as bin 12 cut to 1, is read without complaint.
 
 ## Rules that must always hold
 1. The bin counts add up to the number of dies accepted on this wafer, and so do the site counts.

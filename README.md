@@ -95,9 +95,27 @@ For every setup and every touchdown:
 - A touchdown never allocates, frees or panics, and it always returns. Starting a new wafer doesn't
   use the heap either.
 
-Those hold while C passes true sizes and a live counter, and leaves the counter's memory alone.
+dist/c/touchdown.h lists the claims beside each call, apart from those about the heap and panics. For
+those it says that the call "finishes".
+
+The proofs are about the Stet source, and stop at the header. They hold while C passes true sizes and
+a live counter, sets each `is_some` to 0 or 1, leaves the counter's memory alone, and leaves the stack
+that the header asks for. They trust Stet's compiler and runtime. Nothing can tell whether the map
+and the dies that C passes are the prober's real ones.
+
+## What's checked by the build, or at run time
+- The release checks that the calls which read a counter don't use the heap, and that they return.
+- `Counter_new` checks each grade as it runs. It's the only call that can abort on what it's given,
+  short of a breach of the duties above.
 
 ## What's only tested
-The replay program and its reader of recordings, and the calls through the C header.
-test/hosts.sh also counts the built library's calls of malloc and free, on
-wafers of up to 16 million dies. model.tests compares the counter with a plain log of dies.
+- **The replay and its reader:** where a map lies, the report, damaged lines and each exit status.
+  These tests run again under the address and undefined-behavior sanitizers.
+- **The calls through the header,** including when `Counter_new` aborts, and that a refused setup or a
+  dropped counter leaves no memory behind. The built library's calls of malloc and free are counted,
+  on wafers of up to 16 million dies.
+- **This page:** its commands, its C example and its sample recording are run, and the header may list
+  no claim as unproved.
+
+model.tests also compares the counter with a plain log of dies. Nothing tests the replay when memory
+runs out, or when a map has more than 2,147,483,647 rows or columns.
