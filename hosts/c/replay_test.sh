@@ -156,6 +156,13 @@ wafer 1
 $stuck_report
 wafer 2" "run:12: expected x,y,bin or -"
 
+# A die in failing bin 12 isn't taken for one in bin 1, or for none, when its line is cut short.
+cut_off="the line has no newline, so the recording may be cut off"
+for rest_of_die in -1,0,1 -; do
+  printf "sites 2\nbins FPFFFFFFFFFFF\nskew 5000 1\norigin -1 0\nrow oo\nwafer\ntouchdown 0,0,1 %s" \
+    $rest_of_die | check 1 "wafer 1" "run:7: $cut_off"
+done
+
 # Each of these edits one line of the setup.
 bad_setup() { printf "$setup" | sed "$1" | check 1 "" "$2"; }
 bad_setup 's/sites 2/sites 65538/' "run:1: expected a number from 1 to 65535"
