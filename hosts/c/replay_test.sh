@@ -163,6 +163,58 @@ for rest_of_die in -1,0,1 -; do
     $rest_of_die | check 1 "wafer 1" "run:7: $cut_off"
 done
 
+# A recording with every kind of line. After each, marked by >, is what it adds to the report.
+cat >"$work/session" <<END
+sites 2
+bins FPFFFFFFFFFFF
+skew 5000 1
+origin -1 10
+row oo.
+row .oo
+
+wafer
+>wafer 1
+touchdown 0,10,1 -1,10,12
+>  touchdown 1: skew flag up, site 0 high, site 1 low
+# A retest
+touchdown - 0,10,10$(printf '\r')
+>  touchdown 2: site 1: refused (0, 10) in bin 10: already counted
+wafer
+>  accepted: 2
+>  bin 1: 1
+>  bin 12: 1
+>  site 0: 1 passed, 0 failed, high
+>  site 1: 0 passed, 1 failed, low
+>wafer 2
+touchdown 1,11,11 -1,11,12
+>  touchdown 1: site 1: refused (-1, 11) in bin 12: off the map
+END
+grep -v '^>' "$work/session" >"$work/whole"
+
+# Runs a command for each byte of that recording, with the byte's `offset`, `line` and `column`. All
+# but the line count from 0. `report_so_far` is what the lines above it print.
+for_each_byte() {
+  offset=0 line=0
+  : >"$work/printed"
+  while IFS= read -r text; do
+    case $text in '>'*) echo "${text#>}" >>"$work/printed" && continue ;; esac
+    line=$((line + 1))
+    report_so_far=$(cat "$work/printed")
+    for column in $(seq 0 ${#text}); do
+      "$1" </dev/null
+      offset=$((offset + 1))
+    done
+  done <"$work/session"
+  [ $offset -eq "$(wc -c <"$work/whole")" ]
+}
+
+# Wherever a line is cut, the report has only what whole lines say, and the replay names that line.
+cut_here() {
+  [ $column -gt 0 ] || return 0
+  head -c $offset "$work/whole" | check 1 "$report_so_far" "run:$line: $cut_off"
+}
+for_each_byte cut_here
+
 # Each of these edits one line of the setup.
 bad_setup() { printf "$setup" | sed "$1" | check 1 "" "$2"; }
 bad_setup 's/sites 2/sites 65538/' "run:1: expected a number from 1 to 65535"
