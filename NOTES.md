@@ -11,8 +11,9 @@
 - **Is skew judged over a wafer or a lot?** Over the current wafer, like the counts. A needle that
   sticks late in a wafer is diluted by its good dies, and may only show on the next one.
 - **Can a die be retested?** No. The first result that's counted stands, and a retest is a duplicate.
-- **Must a recording's last line end in a newline?** No, since editors often leave it off. So a file
-  that's cut off inside its very last number, such as bin 12 cut to 1, is read without complaint.
+- **Should a recording mark its end?** It doesn't. One that's cut off inside a line is refused, and
+  so is one whose editor left off the last newline. But one that's cut off between two lines reads as
+  a shorter run, with status 0. A closing line would catch that, but every recording would need it.
 
 ## Rules that must always hold
 1. The bin counts add up to the number of dies accepted on this wafer, and so do the site counts.

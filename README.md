@@ -67,7 +67,8 @@ the counter is next changed. Lock a counter yourself if several threads use it.
 A die takes about 12 ns, and the map takes a byte for each position.
 
 ## Recordings
-The lines come in this order. Blank ones, and those that start with `#`, are skipped.
+The lines come in this order. Blank ones, and those that start with `#`, are skipped. Every line ends
+in a newline, even the last, so that one which was cut off can't pass for a whole one.
 
 | Line | Meaning |
 |-|-|
@@ -109,8 +110,9 @@ and the dies that C passes are the prober's real ones.
   short of a breach of the duties above.
 
 ## What's only tested
-- **The replay and its reader:** where a map lies, the report, damaged lines and each exit status.
-  These tests run again under the address and undefined-behavior sanitizers.
+- **The replay and its reader:** where a map lies, the report, damaged lines and each exit status. A
+  recording is cut off at every byte. These tests run again under the address and undefined-behavior
+  sanitizers.
 - **The calls through the header,** including when `Counter_new` aborts, and that a refused setup or a
   dropped counter leaves no memory behind. The built library's calls of malloc and free are counted,
   on wafers of up to 16 million dies.

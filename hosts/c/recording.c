@@ -47,6 +47,10 @@ static void read_line(Recording *recording) {
     }
     recording->line_number++;
     if (strlen(recording->line) != (size_t)size) refuse(recording, "the line has a zero byte");
+    // Part of a line can look like a whole one, as when bin 12 is cut to 1.
+    if (recording->line[size - 1] != '\n') {
+      refuse(recording, "the line has no newline, so the recording may be cut off");
+    }
     recording->keyword = strtok_r(recording->line, blanks, &recording->unread);
   } while (!recording->keyword || recording->keyword[0] == '#');
 }

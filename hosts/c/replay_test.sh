@@ -104,8 +104,9 @@ touchdown -2147483648,2147483647,0 -2147418112,2147483647,0
 touchdown -2147483647,2147483647,65536 -2147483647,2147483647,-2147483648
 END
 
-# Tabs separate words, a number with leading zeros isn't octal, and the last line needs no newline.
-printf 'sites\t1\nbins P\nskew 0 1\norigin 10\t8\n\trow o\nwafer\ntouchdown +010,008,0' | check 0 "\
+# Tabs separate words, and a number with leading zeros isn't octal.
+printf 'sites\t1\nbins P\nskew 0 1\norigin 10\t8\n\trow o\nwafer\ntouchdown +010,008,0\n' |
+  check 0 "\
 wafer 1
   accepted: 1
   bin 0: 1
