@@ -251,3 +251,13 @@ to_full_disk() { "$@" >/dev/full; }
 no_space="can't write the report: No space left on device"
 check_command 1 "" "$no_space" to_full_disk "$replay" $demo
 check_command 1 "" "$no_space" to_full_disk stdbuf -oL "$replay" $demo
+
+# Replays the recording in $work/whole, with one of the failures that failing_io.c offers.
+cc -Wall -Wextra -Werror -shared -fPIC hosts/c/failing_io.c -o "$work/failing_io.so"
+with_failure() { env "$1" LD_PRELOAD="$work/failing_io.so" "$replay" "$work/whole"; }
+cant_read="whole: Input/output error"
+cant_write="can't write the report: Input/output error"
+
+# A failure in the middle of a line is reported for what it is, though later calls would work.
+check_command 1 "" "$cant_read" with_failure FAIL_READ_AT=3
+check_command 1 "wafer 1" "$cant_write" with_failure FAIL_WRITE_AT=20
