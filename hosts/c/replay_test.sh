@@ -261,3 +261,17 @@ cant_write="can't write the report: Input/output error"
 # A failure in the middle of a line is reported for what it is, though later calls would work.
 check_command 1 "" "$cant_read" with_failure FAIL_READ_AT=3
 check_command 1 "wafer 1" "$cant_write" with_failure FAIL_WRITE_AT=20
+
+# Whichever read fails, the replay gives its cause, and reports only the lines above it.
+fail_read_here() {
+  check_command 1 "$report_so_far" "$cant_read" with_failure FAIL_READ_AT=$offset
+}
+for_each_byte fail_read_here
+
+# Whichever write fails, the replay gives its cause, and the report stops there and has no hole.
+"$replay" "$work/whole" >"$work/report"
+for written in $(seq 0 $(($(wc -l <"$work/report") - 1))); do
+  head -n $written "$work/report" >"$work/start"
+  check_command 1 "$(cat "$work/start")" "$cant_write" \
+    with_failure FAIL_WRITE_AT=$(($(wc -c <"$work/start")))
+done
