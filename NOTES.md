@@ -34,4 +34,4 @@
   a minimum sample of at least 1. A different map or probe card needs a new counter.
 - The replay exits with 0 whatever it refused or flagged, and with 2 if it's called wrongly. A damaged
   line stops it with 1, and that wafer gets no totals. It also exits with 1 if the setup is refused,
-  the recording can't be read or the report can't be written. It lists only the bins that have dies.
+  and at the first read or write that fails. It lists only the bins that have dies.

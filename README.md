@@ -111,8 +111,8 @@ and the dies that C passes are the prober's real ones.
 
 ## What's only tested
 - **The replay and its reader:** where a map lies, the report, damaged lines and each exit status. A
-  recording is cut off at every byte. These tests run again under the address and undefined-behavior
-  sanitizers.
+  recording is cut off at every byte, and each read and write is made to fail. These tests run again
+  under the address and undefined-behavior sanitizers.
 - **The calls through the header,** including when `Counter_new` aborts, and that a refused setup or a
   dropped counter leaves no memory behind. The built library's calls of malloc and free are counted,
   on wafers of up to 16 million dies.

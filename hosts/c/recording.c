@@ -40,8 +40,10 @@ static void read_line(Recording *recording) {
 
   do {
     ssize_t size = getline(&recording->line, &recording->line_capacity, recording->file);
+    // If a read fails, getline still returns the part of the line that came before.
+    if (ferror(recording->file)) give_up(recording->path);
     if (size < 0) {
-      if (!feof(recording->file)) give_up(recording->path);
+      if (!feof(recording->file)) give_up(recording->path);  // It ran out of memory.
       recording->keyword = NULL;
       return;
     }

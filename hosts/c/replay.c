@@ -1,5 +1,6 @@
 // A prober's control loop, which takes its touchdowns from a recording.
 #include <inttypes.h>
+#include <stdarg.h>
 #include <stdio.h>
 #include <stdlib.h>
 
@@ -29,6 +30,21 @@ static const char *const standings[] = {
     [touchdown_Standing_high] = "high",
 };
 
+// This follows each write, so that the report has no hole, and errno still holds the cause.
+static void stop_if_write_failed(void) {
+  if (!ferror(stdout)) return;
+  perror("can't write the report");
+  exit(1);
+}
+
+__attribute__((format(printf, 1, 2))) static void print(const char *format, ...) {
+  va_list arguments;
+  va_start(arguments, format);
+  vprintf(format, arguments);
+  va_end(arguments);
+  stop_if_write_failed();
+}
+
 static void print_refusals(const touchdown_Counter *counter, long step,
                            touchdown_DieOrNoneSlice dies) {
   touchdown_VerdictSlice verdicts = touchdown_Counter_verdicts(counter);
@@ -36,35 +52,35 @@ static void print_refusals(const touchdown_Counter *counter, long step,
     const char *reason = refusals[verdicts.data[site]];
     if (!reason) continue;
     touchdown_Die die = dies.data[site].value;
-    printf("  touchdown %ld: site %zu: refused (%" PRId32 ", %" PRId32 ") in bin %" PRId32 ": %s\n",
-           step, site, die.x, die.y, die.bin, reason);
+    print("  touchdown %ld: site %zu: refused (%" PRId32 ", %" PRId32 ") in bin %" PRId32 ": %s\n",
+          step, site, die.x, die.y, die.bin, reason);
   }
 }
 
 static void print_flag(const touchdown_Counter *counter, long step, bool is_skewed) {
-  printf("  touchdown %ld: skew flag %s", step, is_skewed ? "up" : "down");
+  print("  touchdown %ld: skew flag %s", step, is_skewed ? "up" : "down");
   for (size_t site = 0; site < touchdown_Counter_site_counts(counter).size; site++) {
     touchdown_Standing standing = touchdown_Counter_standing(counter, (int64_t)site).value;
     if (standing == touchdown_Standing_low || standing == touchdown_Standing_high) {
-      printf(", site %zu %s", site, standings[standing]);
+      print(", site %zu %s", site, standings[standing]);
     }
   }
-  putchar('\n');
+  print("\n");
 }
 
 static void print_counts(const touchdown_Counter *counter) {
-  printf("  accepted: %" PRId64 "\n", touchdown_Counter_accepted(counter));
+  print("  accepted: %" PRId64 "\n", touchdown_Counter_accepted(counter));
 
   touchdown_IntSlice bins = touchdown_Counter_bin_counts(counter);
   for (size_t bin = 0; bin < bins.size; bin++) {
-    if (bins.data[bin] > 0) printf("  bin %zu: %" PRId64 "\n", bin, bins.data[bin]);
+    if (bins.data[bin] > 0) print("  bin %zu: %" PRId64 "\n", bin, bins.data[bin]);
   }
 
   touchdown_TallySlice sites = touchdown_Counter_site_counts(counter);
   for (size_t site = 0; site < sites.size; site++) {
     touchdown_Standing standing = touchdown_Counter_standing(counter, (int64_t)site).value;
-    printf("  site %zu: %" PRId64 " passed, %" PRId64 " failed, %s\n", site,
-           sites.data[site].passed, sites.data[site].failed, standings[standing]);
+    print("  site %zu: %" PRId64 " passed, %" PRId64 " failed, %s\n", site,
+          sites.data[site].passed, sites.data[site].failed, standings[standing]);
   }
 }
 
@@ -99,7 +115,7 @@ int main(int argc, char **argv) {
 
   touchdown_Counter *counter = &made.ok;
   for (long wafer = 1; recording_next_wafer(&recording); wafer++) {
-    printf("wafer %ld\n", wafer);
+    print("wafer %ld\n", wafer);
     probe_wafer(counter, &recording);
     print_counts(counter);
     touchdown_Counter_next_wafer(counter);
@@ -107,8 +123,6 @@ int main(int argc, char **argv) {
 
   touchdown_drop_Counter(counter);
   recording_close(&recording);
-  if (fflush(stdout) != 0 || ferror(stdout)) {
-    perror("can't write the report");
-    return 1;
-  }
+  fflush(stdout);
+  stop_if_write_failed();
 }
