@@ -5,12 +5,21 @@
   yields come together again. A control loop that wants an alarm that stays on has to keep its own.
 - **Whose sample has to reach the minimum?** Both the site's and the rest's, since a yield of two
   dies is no better a yardstick than it is a measurement. So a card with one site never raises it.
+  With a minimum of 30, nor does a site that has failed 200 dies beside a rest that has passed 29.
+- **Should a site with no accepted dies raise the flag?** It doesn't, since it has no yield. So if a
+  dead site is reported as idle, or in a bin that the setup lacks, the flag stays down for the whole
+  wafer. Its standing stays `too_few`, and each die in an unknown bin is reported as refused.
 - **Does a site that yields too well count?** Yes. The gap is taken in both directions, since a site
   that passes bad dies is a fault too. One very bad site can thus make the good ones read as high.
 - **What's "the rest"?** All the other sites' dies pooled, and not the mean of their yields.
 - **Is skew judged over a wafer or a lot?** Over the current wafer, like the counts. A needle that
-  sticks late in a wafer is diluted by its good dies, and may only show on the next one.
+  sticks late in a wafer is diluted by its good dies, and may only show on the next one. With a
+  gap of 15 points, a site can pass 170 dies, fail its last 30 in a row, and raise no flag. A window
+  of each site's latest dies would catch that.
 - **Can a die be retested?** No. The first result that's counted stands, and a retest is a duplicate.
+- **May making a counter abort?** It does if memory runs out, or if a grade is neither constant, and
+  the replay then aborts too. The alternative is a setup problem for each. A control loop that has to
+  survive them can make the call inside `touchdown_TRY`.
 - **Should a recording mark its end?** It doesn't. One that's cut off inside a line is refused, and
   so is one whose editor left off the last newline. But one that's cut off between two lines reads as
   a shorter run, with status 0. A closing line would catch that, but every recording would need it.

@@ -81,15 +81,18 @@ in a newline, even the last, so that one which was cut off can't pass for a whol
 | `touchdown 0,0,1 -` | `x,y,bin` for each site, or `-` if it tested nothing |
 
 ## What's proved
-For every setup and every touchdown:
 - A setup is refused exactly when it breaks a limit in NOTES.md, and the problem that it's given is
   one that it has.
+- A touchdown fails exactly when it doesn't have one entry for each site. It then changes nothing, so
+  none of its dies is counted, and the verdicts are still those of the one before.
 - The bin counts add up to the number of dies accepted on this wafer, and so do the site counts.
 - No die is counted twice on a wafer, even if two sites name it at once.
-- A die that's off the map, already counted or in an unknown bin changes no count, and its verdict
-  says which. Any other die adds one to its own bin, and to its own site's passes or fails.
+- In a touchdown that doesn't fail, a die that's off the map, already counted or in an unknown bin
+  changes no count, and its verdict says which. Any other die adds one to its own bin, and to its own
+  site's passes or fails.
 - The flag is up exactly when a site's yield differs from that of the others pooled by more than the
-  gap, and both have the minimum sample. Nothing is rounded.
+  gap, and both have the minimum sample. Nothing is rounded. Only accepted dies count toward a yield,
+  so a site that reports nothing, or only dies that are refused, never raises the flag.
 - A new counter, and each new wafer, starts from nothing: no counts, no flag and no verdicts.
 - The setup never changes. A touchdown and a new wafer both keep the map, the sites, the grades and
   the skew rule.
@@ -100,9 +103,9 @@ dist/c/touchdown.h lists the claims beside each call, apart from those about the
 those it says that the call "finishes".
 
 The proofs are about the Stet source, and stop at the header. They hold while C passes true sizes and
-a live counter, sets each `is_some` to 0 or 1, leaves the counter's memory alone, and leaves the stack
-that the header asks for. They trust Stet's compiler and runtime. Nothing can tell whether the map
-and the dies that C passes are the prober's real ones.
+a live counter, sets each `is_some` to 0 or 1, leaves the counter's memory alone, and does what else the
+header asks, such as leaving enough stack. They trust Stet's compiler and runtime. Nothing can tell
+whether the map and the dies that C passes are the prober's real ones.
 
 ## What's checked by the build, or at run time
 - The release checks that the calls which read a counter don't use the heap, and that they return.
