@@ -2,7 +2,7 @@
 
 import ./skew { SkewRule, Standing }
 import ./tally { Tally }
-import ./touchdown { Counter, Die, Grade, Setup, Verdict }
+import ./touchdown { Counter, Die, Grade, Setup, Streak, Verdict }
 import ./wafer_map { Layout }
 
 const site_count = 3
@@ -14,11 +14,18 @@ type Y = i32 where 0 <= it <= 4
 type Bin = i32 where -1 <= it <= 3
 type Gap = Int where 0 <= it <= 10_000
 type Sample = Int where 1 <= it <= 3
+type Limit = Int where 0 <= it <= 3
 
 type Probe { x: X, y: Y, bin: Bin }
 type Wafer = List<[Probe?; site_count]>
 type Entry { site: Int, die: Die }
-type Model { dies_on_map: List<(Int, Int)>, rule: SkewRule, log: List<Entry> = [] }
+
+type Model {
+  dies_on_map: List<(Int, Int)>,
+  rule: SkewRule,
+  stuck_limit: Int,
+  log: List<Entry> = [],
+}
 
 fn Model.record(edit self, site: Int, tested: Die?) -> Verdict {
   die = tested else return :idle
@@ -28,6 +35,21 @@ fn Model.record(edit self, site: Int, tested: Die?) -> Verdict {
 
   @log.push(Entry { site, die })
   :accepted
+}
+
+// A site's dies since its last pass.
+fn Model.streak_dies(self, site: Int) -> List<Die> {
+  var dies = List<Die>()
+  for entry in @log.filter(entry => entry.site == site) {
+    if entry.die.bin == 0 { dies.push(entry.die) } else { dies.clear() }
+  }
+
+  dies
+}
+
+fn Model.streak(self, site: Int) -> Streak {
+  length = @streak_dies(site).size
+  Streak { length, is_stuck: @stuck_limit != 0 and length >= @stuck_limit }
 }
 
 fn tally_of(entries: [Entry]) -> Tally {
@@ -61,6 +83,7 @@ fn expect_same_counts(counter: Counter, model: Model) {
   for site in 0..site_count {
     expect counter.site_counts()[site] == tally_of(model.log.filter(entry => entry.site == site))
     expect counter.standing(site) == model.standing(site)
+    expect counter.streak(site) == model.streak(site)
   }
 }
 
@@ -68,9 +91,10 @@ test "a lot is counted as the log says" (
   holes: List<(X, Y)>,
   max_gap: Gap,
   min_sample: Sample,
+  stuck_limit: Limit,
   lot: List<Wafer>,
 ) {
-  var model = Model { dies_on_map: [], rule: SkewRule { max_gap, min_sample } }
+  var model = Model { dies_on_map: [], rule: SkewRule { max_gap, min_sample }, stuck_limit }
   var has_die = List<u8>()
   for y in 1..=3 {
     for x in -2..=1 {
@@ -81,7 +105,8 @@ test "a lot is counted as the log says" (
   }
 
   layout = Layout { min_x: -2, min_y: 1, columns: 4, rows: 3, has_die }
-  var counter = Counter.new(Setup { layout, site_count, grades, skew_rule: model.rule })
+  var counter =
+    Counter.new(Setup { layout, site_count, grades, skew_rule: model.rule, stuck_limit })
   for wafer in lot {
     for probes in wafer {
       dies = probes.map(probe => probe.map(p => Die { x: p.x, y: p.y, bin: p.bin }))
@@ -89,6 +114,7 @@ test "a lot is counted as the log says" (
 
       for site, die in dies { expect counter.verdicts()[site] == model.record(site, die) }
       expect report.is_skewed == [0, 1, 2].any(site => model.standing(site) is :low | :high)
+      expect report.is_any_stuck == [0, 1, 2].any(site => model.streak(site).is_stuck)
       expect_same_counts(counter, model)
     }
 

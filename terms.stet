@@ -8,6 +8,7 @@ part of touchdown
 spec fn Counter.has_setup_of(self, other: Counter) -> Bool {
   @grades == other.grades
     and @skew_rule == other.skew_rule
+    and @stuck_limit == other.stuck_limit
     and @sites.size == other.sites.size
     and every x: i32, y: i32 {
       (@map.at(x, y) == :no_die) == (other.map.at(x, y) == :no_die)

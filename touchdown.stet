@@ -5,6 +5,7 @@ must not panic
 part terms
 
 import ./skew { SkewRule, Standing }
+import ./streaks { Fail, Streaks }
 import ./tally { Tally }
 import ./wafer_map { Layout, Position, WaferMap }
 
@@ -19,9 +20,11 @@ pub data Setup {
   // A grade for each bin, from bin 0.
   grades: [Grade],
   skew_rule: SkewRule,
+  // A site is stuck while its streak has at least this many dies. With 0, no site ever is.
+  stuck_limit: Int = 0,
 }
 
-pub type SetupProblem = bad_layout | no_sites | no_bins | bad_skew_rule
+pub type SetupProblem = bad_layout | no_sites | no_bins | bad_skew_rule | bad_stuck_limit
 
 // A die that a site tested, and the bin that it landed in.
 pub data Die { x: i32, y: i32, bin: i32 }
@@ -34,7 +37,13 @@ pub data Report {
   refused: Size,
   // The skew flag, with this touchdown counted. `Counter.standing` says which sites raise it.
   is_skewed: Bool,
+  // Whether any site is stuck, with this touchdown counted. `Counter.streak` says which.
+  is_any_stuck: Bool,
 }
+
+// The dies that a site has had accepted in failing bins since its last accepted pass, its last
+// release or the start of the wafer.
+pub data Streak { length: Size, is_stuck: Bool }
 
 pub type TouchdownProblem = wrong_site_count
 
@@ -43,9 +52,11 @@ pub type Counter {
   map: WaferMap,
   grades: List<Grade>,
   skew_rule: SkewRule,
+  stuck_limit: Int,
   bins: List<Size>,
   sites: List<Tally>,
   total: Tally,
+  streaks: Streaks,
   // These are kept here since a buffer of C's would stop the call if it were uninitialized.
   last_verdicts: List<Verdict>,
 }
@@ -64,7 +75,8 @@ export fn Counter.new(setup: Setup) -> Counter fails SetupProblem {
       and setup.site_count > 0
       and setup.grades.size > 0
       and 0 <= setup.skew_rule.max_gap <= 10_000
-      and setup.skew_rule.min_sample > 0)
+      and setup.skew_rule.min_sample > 0
+      and setup.stuck_limit >= 0)
 
   // A refused setup really has the problem that it's given.
   claim if fails :bad_layout { not setup.layout.is_rectangle() }
@@ -74,10 +86,13 @@ export fn Counter.new(setup: Setup) -> Counter fails SetupProblem {
     not 0 <= setup.skew_rule.max_gap <= 10_000 or setup.skew_rule.min_sample <= 0
   }
 
+  claim if fails :bad_stuck_limit { setup.stuck_limit < 0 }
+
   claim if succeeds { result.is_blank() }
   claim if succeeds {
     result.grades == setup.grades
       and result.skew_rule == setup.skew_rule
+      and result.stuck_limit == setup.stuck_limit
       and result.sites.size == setup.site_count
       and every x: i32, y: i32 {
         result.map.at(x, y) == if setup.layout.declares(x, y) { :uncounted } else { :no_die }
@@ -88,14 +103,17 @@ export fn Counter.new(setup: Setup) -> Counter fails SetupProblem {
   if setup.site_count == 0 { fail :no_sites }
   if setup.grades.is_empty() { fail :no_bins }
   if not setup.skew_rule.is_valid() { fail :bad_skew_rule }
+  if setup.stuck_limit < 0 { fail :bad_stuck_limit }
 
   Counter {
     map,
     grades: copy setup.grades,
     skew_rule: setup.skew_rule,
+    stuck_limit: setup.stuck_limit,
     bins: List.filled(setup.grades.size, 0),
     sites: List.filled(setup.site_count, tally.empty),
     total: tally.empty,
+    streaks: Streaks.new(setup.site_count, setup.layout.has_die.size),
     last_verdicts: List.filled(setup.site_count, :idle),
   }
 }
@@ -118,6 +136,7 @@ export fn Counter.next_wafer(edit self) {
   @bins.fill(0)
   @sites.fill(tally.empty)
   @total = tally.empty
+  @streaks.end_all()
   @last_verdicts.fill(:idle)
 }
 
@@ -213,7 +232,7 @@ export fn Counter.touchdown(edit self, dies: [Die?]) -> Report fails TouchdownPr
     if verdict.is_refusal() { refused += 1 }
   }
 
-  Report { refused, is_skewed: @is_skewed() }
+  Report { refused, is_skewed: @is_skewed(), is_any_stuck: @is_any_stuck() }
 }
 
 // A verdict for each site, from this wafer's last touchdown that didn't fail.
@@ -262,6 +281,26 @@ export fn Counter.standing(self, site: Int) -> Standing? {
   @standing_of(try @sites.get(site))
 }
 
+// How long a site's streak is, and whether the site is stuck. It's none for an unknown site.
+export fn Counter.streak(self, site: Int) -> Streak? {
+  if not 0 <= site < @sites.size { return none }
+  Streak { length: @streaks.length(site), is_stuck: @is_stuck(site) }
+}
+
+fn Counter.is_stuck(self, site: Size) -> Bool {
+  proved require site < @sites.size
+
+  @stuck_limit > 0 and @streaks.length(site) >= @stuck_limit
+}
+
+fn Counter.is_any_stuck(self) -> Bool {
+  for site in 0..@sites.size {
+    if @is_stuck(site) { return true }
+  }
+
+  false
+}
+
 fn Counter.standing_of(self, site: Tally) -> Standing {
   proved require @sites.has(site)
 
@@ -294,10 +333,13 @@ fn Counter.record(edit self, site: Size, die: Die) -> Verdict {
     :passing => {
       @sites[site].passed += 1
       @total.passed += 1
+      @streaks.end(site)
     }
     :failing => {
       @sites[site].failed += 1
       @total.failed += 1
+      index = @map.index_of(die.x, die.y) else never
+      @streaks.push(site, Fail { index, bin: die.bin })
     }
   }
 

@@ -142,3 +142,49 @@ test "the next wafer starts from nothing, and has the same coordinates again" {
   expect not step(edit counter, [2, 2])
   expect counter.bin_counts() == [0, 0, 2]
 }
+
+test "a negative stuck limit is refused" {
+  stuck_limit = each(-1, Int.min_value())
+  expect Counter.new(Setup { ..small_setup(), stuck_limit }) fails :bad_stuck_limit
+}
+
+// Two sites on the long row.
+fn counter_stuck_at(stuck_limit: Int) -> Counter {
+  Counter.new(Setup { ..row_setup(2, max_gap: 5000, min_sample: 2), stuck_limit })
+}
+
+test "a site is stuck from the limit on, until a die passes there" {
+  var counter = counter_stuck_at(2)
+  expect not counter.touchdown([die(0, 0, 1), die(1, 0, 0)]).is_any_stuck
+  expect counter.streak(1) == Streak { length: 1, is_stuck: false }
+
+  expect counter.touchdown([die(2, 0, 1), die(3, 0, 2)]).is_any_stuck
+  expect counter.touchdown([die(4, 0, 1), die(5, 0, 0)]).is_any_stuck
+  expect counter.streak(0) == Streak { length: 0, is_stuck: false }
+  expect counter.streak(1) == Streak { length: 3, is_stuck: true }
+
+  expect not counter.touchdown([none, die(6, 0, 1)]).is_any_stuck
+  expect counter.streak(1) == Streak { length: 0, is_stuck: false }
+  expect counter.site_counts()[1] == Tally { passed: 1, failed: 3 }
+}
+
+test "being idle, or having a die refused, leaves a streak alone" {
+  var counter = counter_stuck_at(1)
+  _ = counter.touchdown([die(0, 0, 0), none])
+
+  bin = each(i32(0), i32(1))
+  tested: Die? = each(none, some(die(0, 0, bin)), some(die(0, 1, bin)), some(die(1, 0, 7)))
+  expect counter.touchdown([tested, none]).is_any_stuck
+  expect counter.streak(0) == Streak { length: 1, is_stuck: true }
+}
+
+test "without a stuck limit, a streak is still counted but no site is stuck" {
+  var counter = Counter.new(row_setup(2, max_gap: 5000, min_sample: 2))
+  for x in 0..3 {
+    expect not counter.touchdown([die(i32(x), 0, 0), none]).is_any_stuck
+  }
+
+  expect counter.streak(0) == Streak { length: 3, is_stuck: false }
+  expect counter.streak(1) == Streak { length: 0, is_stuck: false }
+  expect counter.streak(each(-1, 2)) is none
+}

@@ -79,7 +79,8 @@ pub fn WaferMap.clear_marks(edit self) {
   }
 }
 
-fn WaferMap.index_of(self, x: i32, y: i32) -> Int? {
+// Where a position is among the layout's bytes. It's none outside the rectangle.
+pub fn WaferMap.index_of(self, x: i32, y: i32) -> Int? {
   column = Int(x) - @min_x
   row = Int(y) - @min_y
   if 0 <= column < @columns and 0 <= row < @rows { row * @columns + column } else { none }
