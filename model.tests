@@ -1,23 +1,26 @@
 // Compares the counter with a plain log of the accepted dies, which is recounted for each question.
+// A release strikes its dies from the log.
 
 import ./skew { SkewRule, Standing }
 import ./tally { Tally }
-import ./touchdown { Counter, Die, Grade, Setup, Streak, Verdict }
+import ./touchdown { Counter, Die, Grade, ReleaseProblem, Setup, Streak, Verdict }
 import ./wafer_map { Layout }
 
 const site_count = 3
-const grades: [Grade; 3] = [:failing, :passing, :passing]
+const grades: [Grade; 4] = [:failing, :passing, :passing, :failing]
 
-// These reach one step past each edge of the map, and of the bins.
+// These reach one step past each edge of the map, the bins and the sites.
 type X = i32 where -3 <= it <= 2
 type Y = i32 where 0 <= it <= 4
-type Bin = i32 where -1 <= it <= 3
+type Bin = i32 where -1 <= it <= 4
+type Site = Int where -1 <= it <= 3
 type Gap = Int where 0 <= it <= 10_000
 type Sample = Int where 1 <= it <= 3
 type Limit = Int where 0 <= it <= 3
 
 type Probe { x: X, y: Y, bin: Bin }
-type Wafer = List<[Probe?; site_count]>
+type Step = touchdown([Probe?; site_count]) | release(Site)
+type Wafer = List<Step>
 type Entry { site: Int, die: Die }
 
 type Model {
@@ -25,23 +28,31 @@ type Model {
   rule: SkewRule,
   stuck_limit: Int,
   log: List<Entry> = [],
+  ever_accepted: Set<(i32, i32)> = Set(),
 }
 
 fn Model.record(edit self, site: Int, tested: Die?) -> Verdict {
   die = tested else return :idle
   if not @dies_on_map.has((die.x, die.y)) { return :off_map }
-  if @log.any(entry => entry.die.x == die.x and entry.die.y == die.y) { return :duplicate }
-  if die.bin is not 0..=2 { return :unknown_bin }
+  if @is_counted(die.x, die.y) { return :duplicate }
+  if die.bin is not 0..=3 { return :unknown_bin }
 
   @log.push(Entry { site, die })
+  @ever_accepted.add((die.x, die.y))
   :accepted
 }
+
+fn Model.is_counted(self, x: i32, y: i32) -> Bool {
+  @log.any(entry => entry.die.x == x and entry.die.y == y)
+}
+
+fn is_fail(entry: Entry) -> Bool { entry.die.bin is 0 | 3 }
 
 // A site's dies since its last pass.
 fn Model.streak_dies(self, site: Int) -> List<Die> {
   var dies = List<Die>()
   for entry in @log.filter(entry => entry.site == site) {
-    if entry.die.bin == 0 { dies.push(entry.die) } else { dies.clear() }
+    if is_fail(entry) { dies.push(entry.die) } else { dies.clear() }
   }
 
   dies
@@ -52,8 +63,21 @@ fn Model.streak(self, site: Int) -> Streak {
   Streak { length, is_stuck: @stuck_limit != 0 and length >= @stuck_limit }
 }
 
+fn Model.release(edit self, site: Int) -> Int {
+  if site is not 0..=2 { fail ReleaseProblem.unknown_site }
+  if not @streak(site).is_stuck { fail ReleaseProblem.not_stuck }
+
+  dies = @streak_dies(site)
+  @log.retain(entry => not dies.has(entry.die))
+  dies.size
+}
+
+fn Model.waiting(self) -> List<(i32, i32)> {
+  @ever_accepted.keys().filter(((x, y)) => not @is_counted(x, y))
+}
+
 fn tally_of(entries: [Entry]) -> Tally {
-  failed = entries.count(entry => entry.die.bin == 0)
+  failed = entries.count(is_fail)
   Tally { passed: entries.size - failed, failed }
 }
 
@@ -76,6 +100,7 @@ fn Model.standing(self, site: Int) -> Standing {
 
 fn expect_same_counts(counter: Counter, model: Model) {
   expect counter.accepted() == model.log.size
+  expect counter.waiting_count() == model.waiting().size
   for bin in 0..grades.size {
     expect counter.bin_counts()[bin] == model.log.count(entry => entry.die.bin == bin)
   }
@@ -85,6 +110,26 @@ fn expect_same_counts(counter: Counter, model: Model) {
     expect counter.standing(site) == model.standing(site)
     expect counter.streak(site) == model.streak(site)
   }
+}
+
+fn Model.is_skewed(self) -> Bool { [0, 1, 2].any(site => @standing(site) is :low | :high) }
+
+fn touch_both(edit counter: Counter, edit model: Model, dies: [Die?]) {
+  report = counter.touchdown(dies)
+  for site, die in dies { expect counter.verdicts()[site] == model.record(site, die) }
+  expect report.is_skewed == model.is_skewed()
+  expect report.is_any_stuck == [0, 1, 2].any(site => model.streak(site).is_stuck)
+}
+
+fn release_both(edit counter: Counter, edit model: Model, site: Int) {
+  taken_back = model.release(site) catch problem {
+    expect counter.release(site) fails problem
+    return
+  }
+
+  verdicts = copy counter.verdicts()
+  expect counter.release(site) == taken_back
+  expect counter.verdicts() == verdicts and counter.is_skewed() == model.is_skewed()
 }
 
 test "a lot is counted as the log says" (
@@ -108,18 +153,21 @@ test "a lot is counted as the log says" (
   var counter =
     Counter.new(Setup { layout, site_count, grades, skew_rule: model.rule, stuck_limit })
   for wafer in lot {
-    for probes in wafer {
-      dies = probes.map(probe => probe.map(p => Die { x: p.x, y: p.y, bin: p.bin }))
-      report = counter.touchdown(dies)
+    for step in wafer {
+      match step {
+        :touchdown(probes) => {
+          dies = probes.map(probe => probe.map(p => Die { x: p.x, y: p.y, bin: p.bin }))
+          touch_both(edit counter, edit model, dies)
+        }
+        :release(site) => release_both(edit counter, edit model, site)
+      }
 
-      for site, die in dies { expect counter.verdicts()[site] == model.record(site, die) }
-      expect report.is_skewed == [0, 1, 2].any(site => model.standing(site) is :low | :high)
-      expect report.is_any_stuck == [0, 1, 2].any(site => model.streak(site).is_stuck)
       expect_same_counts(counter, model)
     }
 
     counter.next_wafer()
     model.log.clear()
+    model.ever_accepted.clear()
     expect_same_counts(counter, model)
   }
 }

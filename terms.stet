@@ -30,7 +30,7 @@ spec fn Counter.position_after(self, dies: [Die?], x: i32, y: i32) -> Position {
     tested is some(die) and die.x == x and die.y == y and 0 <= die.bin < @bins.size
   }
 
-  if @map.at(x, y) == :uncounted and is_binned { :counted } else { @map.at(x, y) }
+  if @map.at(x, y) is :uncounted | :waiting and is_binned { :counted } else { @map.at(x, y) }
 }
 
 spec fn Counter.due_verdict(self, dies: [Die?], site: Int) -> Verdict {

@@ -46,6 +46,7 @@ pub data Report {
 pub data Streak { length: Size, is_stuck: Bool }
 
 pub type TouchdownProblem = wrong_site_count
+pub type ReleaseProblem = unknown_site | not_stuck
 
 // The tables are allocated by `Counter.new`, and keep their sizes from then on.
 pub type Counter {
@@ -188,7 +189,7 @@ export fn Counter.touchdown(edit self, dies: [Die?]) -> Report fails TouchdownPr
   claim if succeeds {
     every site, tested in dies {
       if tested is some(die) and @verdicts()[site] == :accepted {
-        before.map.at(die.x, die.y) == :uncounted and @map.at(die.x, die.y) == :counted
+        before.map.at(die.x, die.y) is :uncounted | :waiting and @map.at(die.x, die.y) == :counted
       }
     }
   }
@@ -235,6 +236,22 @@ export fn Counter.touchdown(edit self, dies: [Die?]) -> Report fails TouchdownPr
   Report { refused, is_skewed: @is_skewed(), is_any_stuck: @is_any_stuck() }
 }
 
+// Takes back a stuck site's whole streak, and returns how many dies that was. They await retest.
+export fn Counter.release(edit self, site: Int) -> Size fails ReleaseProblem {
+  claim never allocates
+  claim never frees
+  claim terminates
+
+  // **The setup never changes.**
+  claim @has_setup_of(old self)
+
+  streak = @streak(site) else fail :unknown_site
+  if not streak.is_stuck { fail :not_stuck }
+
+  for _ in 0..streak.length { @take_back_latest(site) }
+  streak.length
+}
+
 // A verdict for each site, from this wafer's last touchdown that didn't fail.
 export fn Counter.verdicts(self) -> [Verdict] {
   claim result.size == @sites.size
@@ -242,7 +259,7 @@ export fn Counter.verdicts(self) -> [Verdict] {
   @last_verdicts
 }
 
-// How many dies have been accepted on this wafer.
+// How many dies have been accepted on this wafer, and haven't been taken back.
 export fn Counter.accepted(self) -> Size {
   claim result == @map.counted_dies()
 
@@ -287,6 +304,9 @@ export fn Counter.streak(self, site: Int) -> Streak? {
   Streak { length: @streaks.length(site), is_stuck: @is_stuck(site) }
 }
 
+// How many dies await retest.
+export fn Counter.waiting_count(self) -> Size { @map.waiting_count }
+
 fn Counter.is_stuck(self, site: Size) -> Bool {
   proved require site < @sites.size
 
@@ -317,7 +337,7 @@ fn Counter.judge(self, die: Die) -> Verdict {
   match @map.at(die.x, die.y) {
     :no_die => :off_map
     :counted => :duplicate
-    :uncounted => if 0 <= die.bin < @bins.size { :accepted } else { :unknown_bin }
+    :uncounted | :waiting => if 0 <= die.bin < @bins.size { :accepted } else { :unknown_bin }
   }
 }
 
@@ -344,4 +364,14 @@ fn Counter.record(edit self, site: Size, die: Die) -> Verdict {
   }
 
   :accepted
+}
+
+fn Counter.take_back_latest(edit self, site: Size) {
+  proved require site < @sites.size and @streaks.length(site) > 0
+
+  Fail { index, bin } = @streaks.pop(site)
+  @map.mark_waiting(index)
+  @bins[bin] -= 1
+  @sites[site].failed -= 1
+  @total.failed -= 1
 }

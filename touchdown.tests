@@ -188,3 +188,56 @@ test "without a stuck limit, a streak is still counted but no site is stuck" {
   expect counter.streak(1) == Streak { length: 0, is_stuck: false }
   expect counter.streak(each(-1, 2)) is none
 }
+
+test "a release takes back the streak, and no pass, earlier fail or other site's die" {
+  var counter = counter_stuck_at(2)
+  for bin in [i32(0), 1, 2, 0, 2] { _ = step(edit counter, [0, bin]) }
+  expect counter.release(1) == 3
+
+  expect counter.accepted() == 7 and counter.waiting_count() == 3
+  expect counter.bin_counts() == [6, 1, 0]
+  expect counter.site_counts() == [Tally { passed: 0, failed: 5 }, Tally { passed: 1, failed: 1 }]
+  expect counter.streak(0) == Streak { length: 5, is_stuck: true }
+  expect counter.streak(1) == Streak { length: 0, is_stuck: false }
+  expect counter.verdicts() == [:accepted, :accepted]
+
+  for x in 0..10 {
+    _ = counter.touchdown([die(i32(x), 0, 1), none])
+    expect counter.verdicts()[0] == if x is 5 | 7 | 9 { :accepted } else { :duplicate }
+  }
+}
+
+test "a release that's refused says why, and changes nothing" {
+  var counter = counter_stuck_at(each(0, 2))
+  _ = step(edit counter, [1, 0])
+  before = copy counter
+
+  expect counter.release(each(0, 1)) fails :not_stuck
+  expect counter.release(each(-1, 2, 65_536, Int.min_value())) fails :unknown_site
+  expect counter == before
+}
+
+test "a die waits until a retest is accepted, and can then be taken back again" {
+  var counter = counter_stuck_at(1)
+  _ = counter.touchdown([die(5, 0, 0), none])
+  expect counter.release(0) == 1
+
+  _ = counter.touchdown([none, die(5, 0, 9)])
+  expect counter.verdicts() == [:idle, :unknown_bin] and counter.waiting_count() == 1
+
+  _ = counter.touchdown([none, die(5, 0, 2)])
+  expect counter.bin_counts() == [0, 0, 1] and counter.waiting_count() == 0
+  expect counter.release(1) == 1
+  expect counter.bin_counts() == [0, 0, 0] and counter.waiting_count() == 1
+}
+
+test "the next wafer has no streaks, and nothing waiting" {
+  var counter = counter_stuck_at(1)
+  _ = step(edit counter, [0, 0])
+  _ = counter.release(0)
+
+  counter.next_wafer()
+  expect counter.waiting_count() == 0
+  expect counter.streak(1) == Streak { length: 0, is_stuck: false }
+  expect counter.release(1) fails :not_stuck
+}

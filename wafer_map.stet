@@ -1,4 +1,4 @@
-// Knows where a wafer has dies, and which of them have been counted.
+// Knows where a wafer has dies, and which of them are counted or await retest.
 
 must not panic
 
@@ -14,9 +14,18 @@ pub data Layout {
   has_die: [u8],
 }
 
-pub type Position = no_die | uncounted | counted
+// An `uncounted` die has never been accepted on this wafer. A `waiting` one was, and was taken
+// back.
+pub type Position = no_die | uncounted | counted | waiting
 
-pub type WaferMap { min_x: i32, min_y: i32, columns: i32, rows: i32, positions: List<Position> }
+pub type WaferMap {
+  min_x: i32,
+  min_y: i32,
+  columns: i32,
+  rows: i32,
+  positions: List<Position>,
+  pub readonly waiting_count: Size,
+}
   claim @columns > 0 and @rows > 0 and @positions.size == @columns * @rows
 
 pub spec fn Layout.is_rectangle(self) -> Bool {
@@ -43,7 +52,7 @@ pub fn WaferMap.of(layout: Layout) -> WaferMap? {
   if columns <= 0 or rows <= 0 or has_die.size != Int(columns) * rows { return none }
 
   positions = has_die.map(byte => if byte == 0 { Position.no_die } else { Position.uncounted })
-  WaferMap { min_x, min_y, columns, rows, positions }
+  WaferMap { min_x, min_y, columns, rows, positions, waiting_count: 0 }
 }
 
 pub spec fn WaferMap.counted_dies(self) -> Int {
@@ -56,7 +65,7 @@ pub fn WaferMap.at(self, x: i32, y: i32) -> Position {
 }
 
 pub fn WaferMap.mark_counted(edit self, x: i32, y: i32) {
-  proved require @at(x, y) == :uncounted
+  proved require @at(x, y) is :uncounted | :waiting
 
   claim @counted_dies() == (old self).counted_dies() + 1
   claim every other_x: i32, other_y: i32 {
@@ -65,7 +74,15 @@ pub fn WaferMap.mark_counted(edit self, x: i32, y: i32) {
   }
 
   index = @index_of(x, y) else never
+  if @positions[index] == :waiting { @waiting_count -= 1 }
   @positions[index] = :counted
+}
+
+pub fn WaferMap.mark_waiting(edit self, index: Size) {
+  proved require @positions.get(index) == :counted
+
+  @positions[index] = :waiting
+  @waiting_count += 1
 }
 
 pub fn WaferMap.clear_marks(edit self) {
@@ -75,8 +92,10 @@ pub fn WaferMap.clear_marks(edit self) {
   }
 
   for edit position in @positions {
-    if position == :counted { position = :uncounted }
+    if position != :no_die { position = :uncounted }
   }
+
+  @waiting_count = 0
 }
 
 // Where a position is among the layout's bytes. It's none outside the rectangle.

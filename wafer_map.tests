@@ -27,9 +27,26 @@ test "counting a die marks that one alone" {
   expect positions_that_are(map, :uncounted) == [(0, 5), (1, 5), (0, 6)]
 }
 
+// Counts a die, and then has it wait.
+fn WaferMap.take_back(edit self, x: i32, y: i32) {
+  @mark_counted(x, y)
+  @mark_waiting(@index_of(x, y) else panic("the die is on the map"))
+}
+
+test "a die waits until it's counted again" {
+  var map = notched_map()
+  map.take_back(-1, 6)
+  map.mark_counted(0, 6)
+  expect positions_that_are(map, :waiting) == [(-1, 6)] and map.waiting_count == 1
+
+  map.mark_counted(-1, 6)
+  expect positions_that_are(map, :counted) == [(-1, 6), (0, 6)] and map.waiting_count == 0
+}
+
 test "clearing the marks keeps the wafer's shape" {
   var map = notched_map()
   map.mark_counted(-1, 6)
+  map.take_back(0, 5)
   map.clear_marks()
   expect map == notched_map()
 }
