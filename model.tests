@@ -4,7 +4,7 @@
 import ./skew { SkewRule, Standing }
 import ./tally { Tally }
 import ./touchdown { Counter, Die, Grade, ReleaseProblem, Setup, Streak, Verdict }
-import ./wafer_map { Layout }
+import ./wafer_map { Coordinates, Layout }
 
 const site_count = 3
 const grades: [Grade; 4] = [:failing, :passing, :passing, :failing]
@@ -73,7 +73,18 @@ fn Model.release(edit self, site: Int) -> Int {
 }
 
 fn Model.waiting(self) -> List<(i32, i32)> {
-  @ever_accepted.keys().filter(((x, y)) => not @is_counted(x, y))
+  @ever_accepted.keys().filter(((x, y)) => not @is_counted(x, y)).sorted_by(((x, y)) => (y, x))
+}
+
+fn list_waiting(counter: Counter) -> List<(i32, i32)> {
+  var listed = List<(i32, i32)>()
+  var after: Coordinates? = none
+  while counter.next_waiting(after) is some(die) {
+    listed.push((die.x, die.y))
+    after = die
+  }
+
+  listed
 }
 
 fn tally_of(entries: [Entry]) -> Tally {
@@ -101,6 +112,7 @@ fn Model.standing(self, site: Int) -> Standing {
 fn expect_same_counts(counter: Counter, model: Model) {
   expect counter.accepted() == model.log.size
   expect counter.waiting_count() == model.waiting().size
+  expect list_waiting(counter) == model.waiting()
   for bin in 0..grades.size {
     expect counter.bin_counts()[bin] == model.log.count(entry => entry.die.bin == bin)
   }

@@ -7,7 +7,7 @@ part terms
 import ./skew { SkewRule, Standing }
 import ./streaks { Fail, Streaks }
 import ./tally { Tally }
-import ./wafer_map { Layout, Position, WaferMap }
+import ./wafer_map { Coordinates, Layout, Position, WaferMap }
 
 // Whether a bin's dies count toward yield.
 pub type Grade = failing | passing
@@ -306,6 +306,13 @@ export fn Counter.streak(self, site: Int) -> Streak? {
 
 // How many dies await retest.
 export fn Counter.waiting_count(self) -> Size { @map.waiting_count }
+
+// The dies that await retest are in order of rising y, and then rising x. This returns the first
+// that comes after `after`, or the first of all if that's none. To list them, pass each result back
+// in until it's none. That reads the map once in all.
+export fn Counter.next_waiting(self, after: Coordinates?) -> Coordinates? {
+  @map.next_waiting(after)
+}
 
 fn Counter.is_stuck(self, site: Size) -> Bool {
   proved require site < @sites.size

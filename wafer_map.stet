@@ -14,6 +14,8 @@ pub data Layout {
   has_die: [u8],
 }
 
+pub data Coordinates { x: i32, y: i32 }
+
 // An `uncounted` die has never been accepted on this wafer. A `waiting` one was, and was taken
 // back.
 pub type Position = no_die | uncounted | counted | waiting
@@ -96,6 +98,21 @@ pub fn WaferMap.clear_marks(edit self) {
   }
 
   @waiting_count = 0
+}
+
+pub fn WaferMap.next_waiting(self, after: Coordinates?) -> Coordinates? {
+  start = if after is some(passed) { @count_through(passed) } else { 0 }
+  index = start + try @positions[start..].find(:waiting)
+  Coordinates { x: i32(@min_x + index % @columns), y: i32(@min_y + index / @columns) }
+}
+
+// How many positions come no later than these coordinates, which may be outside the rectangle.
+fn WaferMap.count_through(self, last: Coordinates) -> Size {
+  row = Int(last.y) - @min_y
+  if row < 0 { return 0 }
+  if row >= @rows { return @positions.size }
+
+  row * @columns + (Int(last.x) - @min_x + 1).clamp(0, @columns)
 }
 
 // Where a position is among the layout's bytes. It's none outside the rectangle.

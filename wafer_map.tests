@@ -66,3 +66,28 @@ test "a layout that isn't a whole rectangle is refused" {
   layout = Layout { min_x: 0, min_y: 0, columns: i32(columns), rows: i32(rows), has_die }
   expect WaferMap.of(layout) is none
 }
+
+test "the next waiting die is found from anywhere, on the map or off it" {
+  var map = notched_map()
+  for (x, y) in [(i32(0), i32(6)), (-1, 6), (1, 5)] { map.take_back(x, y) }
+  map.mark_counted(0, 5)
+  expect map.next_waiting(none) == Coordinates { x: 1, y: 5 }
+
+  (low, high) = (i32.min_value(), i32.max_value())
+  x = each(low, -2, -1, 0, 1, 2, high)
+  y = each(low, 4, 5, 6, 7, high)
+  in_order = [Coordinates { x: 1, y: 5 }, Coordinates { x: -1, y: 6 }, Coordinates { x: 0, y: 6 }]
+  expect map.next_waiting(Coordinates { x, y })
+    == in_order.filter(die => (die.y, die.x) > (y, x)).first()
+}
+
+test "a waiting die is found on a map that runs past the largest coordinates" {
+  high = i32.max_value()
+  has_die: [u8; 4] = [1, 1, 1, 1]
+  layout = Layout { min_x: high, min_y: high, columns: 2, rows: 2, has_die }
+  var map = WaferMap.of(layout) else panic("the layout is a rectangle")
+  map.take_back(high, high)
+
+  expect map.next_waiting(none) == Coordinates { x: high, y: high }
+  expect map.next_waiting(Coordinates { x: high, y: high }) is none
+}
