@@ -22,6 +22,8 @@ spec fn Counter.is_blank(self) -> Bool {
     and @bin_counts().all(count => count == 0)
     and @site_counts().all(site => site == Tally { passed: 0, failed: 0 })
     and @verdicts().all(verdict => verdict == :idle)
+    and @waiting_count() == 0
+    and every site in 0..@sites.size { @streaks.of(site).size == 0 }
 }
 
 // What's at (x, y) once these dies have been reported.
@@ -58,6 +60,35 @@ spec fn Counter.is_due_tally(self, dies: [Die?], site: Int, after: Tally) -> Boo
   bin = @due_bin(dies, site) else return after == @sites[site]
   after.dies() == @sites[site].dies() + 1
     and after.passed == @sites[site].passed + if @grades[bin] == :passing { 1 } else { 0 }
+}
+
+// Only an accepted die changes a streak.
+spec fn Counter.is_due_streak(self, dies: [Die?], site: Int, after: [Fail]) -> Bool {
+  if dies.get(site) is some(some(die)) and @due_verdict(dies, site) == :accepted {
+    @is_streak_after(site, die, after)
+  } else {
+    after == @streaks.of(site)
+  }
+}
+
+// A pass ends the site's streak, and a fail joins it.
+spec fn Counter.is_streak_after(self, site: Int, die: Die, after: [Fail]) -> Bool {
+  if @grades.get(die.bin) == :passing { return after.size == 0 }
+
+  streak = @streaks.of(site)
+  after.size == streak.size + 1
+    and after[..streak.size] == streak
+    and after[streak.size].index == @map.index_of(die.x, die.y)
+    and after[streak.size].bin == die.bin
+}
+
+spec fn Counter.has_reached_limit(self, site: Int) -> Bool {
+  0 < @stuck_limit <= @streaks.of(site).size
+}
+
+// Whether the die at (x, y) is one of these.
+spec fn Counter.is_among(self, failed: [Fail], x: i32, y: i32) -> Bool {
+  any each in failed { each.index == @map.index_of(x, y) }
 }
 
 // This adds the other sites up, where the code subtracts from a running total.

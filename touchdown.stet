@@ -4,6 +4,7 @@ must not panic
 
 part terms
 
+import cost
 import ./skew { SkewRule, Standing }
 import ./streaks { Fail, Streaks }
 import ./tally { Tally }
@@ -68,6 +69,13 @@ pub type Counter {
   claim @bins.sum() == @total.dies()
   claim @sites.sum(site => site.passed) == @total.passed
   claim @sites.sum(site => site.failed) == @total.failed
+  claim @streaks.site_count() == @sites.size and @streaks.map_size() == @map.size()
+  // **A streak has only failing dies that are still counted,** so each can be taken back.
+  claim every site in 0..@sites.size, failed in @streaks.of(site) {
+    @map.at_index(failed.index) == :counted and @grades.get(failed.bin) == :failing
+  }
+  claim every site in 0..@sites.size { @streaks.of(site).size <= @sites[site].failed }
+  claim every bin in 0..@bins.size { @streaks.count_in_bin(bin) <= @bins[bin] }
 
 // Makes a counter that's ready for its first wafer.
 export fn Counter.new(setup: Setup) -> Counter fails SetupProblem {
@@ -149,6 +157,9 @@ export fn Counter.touchdown(edit self, dies: [Die?]) -> Report fails TouchdownPr
   claim never frees
   claim terminates
 
+  // **The work doesn't grow with the map or a streak.**
+  claim cost.steps() <= 20 * (dies.size + 1)
+
   spec before = old self
 
   claim fails == (dies.size != before.sites.size)
@@ -211,7 +222,19 @@ export fn Counter.touchdown(edit self, dies: [Die?]) -> Report fails TouchdownPr
     }
   }
 
+  // **No die is forgotten.** One that's counted stays so, and one that waits is at most counted.
+  claim every x: i32, y: i32 {
+    @map.at(x, y) == before.map.at(x, y) or @map.at(x, y) == :counted
+  }
+
+  claim if succeeds {
+    every site in 0..dies.size { before.is_due_streak(dies, site, @streaks.of(site)) }
+  }
+
   claim if succeeds { result.is_skewed == @is_skewed() }
+  claim if succeeds {
+    result.is_any_stuck == any site in 0..dies.size { @has_reached_limit(site) }
+  }
 
   if dies.size != @sites.size { fail :wrong_site_count }
 
@@ -227,6 +250,10 @@ export fn Counter.touchdown(edit self, dies: [Die?]) -> Report fails TouchdownPr
     }
 
     invariant every x: i32, y: i32 { @map.at(x, y) == before.position_after(dies[..site], x, y) }
+    invariant every done in 0..site { before.is_due_tally(dies, done, @sites[done]) }
+    invariant every later in site..dies.size { @sites[later] == before.sites[later] }
+    invariant every done in 0..site { before.is_due_streak(dies, done, @streaks.of(done)) }
+    invariant every later in site..dies.size { @streaks.of(later) == before.streaks.of(later) }
 
     verdict = if tested is some(die) { @record(site, die) } else { Verdict.idle }
     @last_verdicts[site] = verdict
@@ -242,13 +269,88 @@ export fn Counter.release(edit self, site: Int) -> Size fails ReleaseProblem {
   claim never frees
   claim terminates
 
+  spec before = old self
+  spec taken = before.streaks.of(site)
+
+  claim succeeds == (0 <= site < before.sites.size and before.has_reached_limit(site))
+  claim (fails :unknown_site) == not 0 <= site < before.sites.size
+  claim if fails { identical(self, before) }
+
   // **The setup never changes.**
   claim @has_setup_of(old self)
+
+  // **Exactly the streak is taken back,** from the map and from each count.
+  claim if succeeds { result == taken.size and @streaks.of(site).size == 0 }
+  claim if succeeds {
+    every x: i32, y: i32 {
+      @map.at(x, y) == if before.is_among(taken, x, y) { :waiting } else { before.map.at(x, y) }
+    }
+  }
+
+  claim if succeeds { @accepted() == before.accepted() - result }
+  claim if succeeds {
+    every bin in 0..@bins.size {
+      @bin_counts()[bin] == before.bins[bin] - taken.count(failed => failed.bin == bin)
+    }
+  }
+
+  claim if succeeds {
+    @site_counts()[site].failed == before.sites[site].failed - result
+  }
+
+  claim @verdicts() == before.verdicts()
+
+  // **No passing die is taken back,** and no other site is touched.
+  claim every bin, grade in @grades {
+    if grade == :passing { @bins[bin] == before.bins[bin] }
+  }
+
+  claim every each in 0..@sites.size { @sites[each].passed == before.sites[each].passed }
+  claim every other in 0..@sites.size {
+    other == site
+      or (@sites[other] == before.sites[other] and @streaks.of(other) == before.streaks.of(other))
+  }
+
+  // **No die is forgotten,** and only one that was counted starts to wait.
+  claim @accepted() + @waiting_count() == before.accepted() + before.waiting_count()
+  claim every x: i32, y: i32 {
+    @map.at(x, y) == before.map.at(x, y)
+      or (before.map.at(x, y) == :counted and @map.at(x, y) == :waiting)
+  }
 
   streak = @streak(site) else fail :unknown_site
   if not streak.is_stuck { fail :not_stuck }
 
-  for _ in 0..streak.length { @take_back_latest(site) }
+  for done in 0..streak.length {
+    invariant @streaks.of(site) == taken[..taken.size - done]
+    invariant every other: Int {
+      other == site or @streaks.of(other) == before.streaks.of(other)
+    }
+
+    invariant every index: Int {
+      @map.at_index(index)
+        == if any i in taken.size - done..taken.size { taken[i].index == index } {
+          :waiting
+        } else {
+          before.map.at_index(index)
+        }
+    }
+
+    invariant every bin in 0..@bins.size {
+      @bins[bin] == before.bins[bin] - taken[taken.size - done..].count(failed => failed.bin == bin)
+    }
+
+    invariant @total.dies() == before.total.dies() - done
+    invariant @map.waiting_count == before.map.waiting_count + done
+    invariant @sites[site].failed == before.sites[site].failed - done
+    invariant @sites[site].passed == before.sites[site].passed
+    invariant every other in 0..@sites.size {
+      other == site or @sites[other] == before.sites[other]
+    }
+
+    @take_back_latest(site)
+  }
+
   streak.length
 }
 
@@ -300,17 +402,35 @@ export fn Counter.standing(self, site: Int) -> Standing? {
 
 // How long a site's streak is, and whether the site is stuck. It's none for an unknown site.
 export fn Counter.streak(self, site: Int) -> Streak? {
+  claim (result is not none) == (0 <= site < @sites.size)
+  claim if result is some(streak) { streak.length == @streaks.of(site).size }
+
+  // **A site is stuck exactly when the limit is above 0 and its streak has reached it.**
+  claim if result is some(streak) { streak.is_stuck == @has_reached_limit(site) }
+
   if not 0 <= site < @sites.size { return none }
   Streak { length: @streaks.length(site), is_stuck: @is_stuck(site) }
 }
 
 // How many dies await retest.
-export fn Counter.waiting_count(self) -> Size { @map.waiting_count }
+export fn Counter.waiting_count(self) -> Size {
+  claim result == @map.waiting_dies()
+
+  @map.waiting_count
+}
 
 // The dies that await retest are in order of rising y, and then rising x. This returns the first
 // that comes after `after`, or the first of all if that's none. To list them, pass each result back
 // in until it's none. That reads the map once in all.
 export fn Counter.next_waiting(self, after: Coordinates?) -> Coordinates? {
+  // **It gives only dies that wait, and skips none.**
+  claim if result is some(next) { @map.at(next.x, next.y) == :waiting and next.is_after(after) }
+  claim every die: Coordinates {
+    if @map.at(die.x, die.y) == :waiting and die.is_after(after) {
+      result is some(next) and not next.is_after(die)
+    }
+  }
+
   @map.next_waiting(after)
 }
 
@@ -321,7 +441,11 @@ fn Counter.is_stuck(self, site: Size) -> Bool {
 }
 
 fn Counter.is_any_stuck(self) -> Bool {
+  claim result == any site in 0..@sites.size { @has_reached_limit(site) }
+
   for site in 0..@sites.size {
+    invariant every done in 0..site { not @has_reached_limit(done) }
+
     if @is_stuck(site) { return true }
   }
 
@@ -350,6 +474,34 @@ fn Counter.judge(self, die: Die) -> Verdict {
 
 fn Counter.record(edit self, site: Size, die: Die) -> Verdict {
   proved require site < @sites.size
+
+  // These spare the proof of `touchdown` from reading this function.
+  spec before = old self
+
+  claim result == before.judge(die)
+  claim if result != :accepted { identical(self, before) }
+  claim if result == :accepted {
+    @bins == before.bins.with_item_at(die.bin, before.bins[die.bin] + 1)
+      and @total.dies() == before.total.dies() + 1
+      and @sites[site].dies() == before.sites[site].dies() + 1
+      and @sites[site].passed == before.sites[site].passed + Int(@grades[die.bin] == :passing)
+      and before.is_streak_after(site, die, @streaks.of(site))
+  }
+
+  claim every x: i32, y: i32 {
+    @map.at(x, y)
+        == if result == :accepted and x == die.x and y == die.y {
+          :counted
+        } else {
+          before.map.at(x, y)
+        }
+      and @map.index_of(x, y) == before.map.index_of(x, y)
+  }
+
+  claim every other in 0..@sites.size {
+    other == site
+      or (@sites[other] == before.sites[other] and @streaks.of(other) == before.streaks.of(other))
+  }
 
   verdict = @judge(die)
   if verdict != :accepted { return verdict }

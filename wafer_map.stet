@@ -29,6 +29,13 @@ pub type WaferMap {
   pub readonly waiting_count: Size,
 }
   claim @columns > 0 and @rows > 0 and @positions.size == @columns * @rows
+  claim @waiting_count == @waiting_dies()
+  // The rectangle may run past the largest coordinates, but no die there can be reported.
+  claim every index, position in @positions {
+    if position is :counted | :waiting {
+      @min_x + index % @columns <= i32.max_value() and @min_y + index / @columns <= i32.max_value()
+    }
+  }
 
 pub spec fn Layout.is_rectangle(self) -> Bool {
   @columns > 0 and @rows > 0 and @has_die.size == @columns * @rows
@@ -45,7 +52,7 @@ pub spec fn Layout.declares(self, x: i32, y: i32) -> Bool {
 pub fn WaferMap.of(layout: Layout) -> WaferMap? {
   claim (result is not none) == layout.is_rectangle()
   claim if result is some(map) {
-    map.counted_dies() == 0 and every x: i32, y: i32 {
+    map.counted_dies() == 0 and map.waiting_dies() == 0 and every x: i32, y: i32 {
       map.at(x, y) == if layout.declares(x, y) { :uncounted } else { :no_die }
     }
   }
@@ -59,6 +66,20 @@ pub fn WaferMap.of(layout: Layout) -> WaferMap? {
 
 pub spec fn WaferMap.counted_dies(self) -> Int {
   @positions.count(position => position == :counted)
+}
+
+pub spec fn WaferMap.waiting_dies(self) -> Int {
+  @positions.count(position => position == :waiting)
+}
+
+pub spec fn WaferMap.size(self) -> Int { @positions.size }
+
+pub spec fn WaferMap.at_index(self, index: Int) -> Position { @positions.get(index) else :no_die }
+
+// Whether these coordinates come later than `other`, by y and then by x. All are later than none.
+pub spec fn Coordinates.is_after(self, other: Coordinates?) -> Bool {
+  earlier = other else return true
+  @y > earlier.y or (@y == earlier.y and @x > earlier.x)
 }
 
 pub fn WaferMap.at(self, x: i32, y: i32) -> Position {
@@ -81,14 +102,16 @@ pub fn WaferMap.mark_counted(edit self, x: i32, y: i32) {
 }
 
 pub fn WaferMap.mark_waiting(edit self, index: Size) {
-  proved require @positions.get(index) == :counted
+  proved require @at_index(index) == :counted
+
+  claim @counted_dies() == (old self).counted_dies() - 1
 
   @positions[index] = :waiting
   @waiting_count += 1
 }
 
 pub fn WaferMap.clear_marks(edit self) {
-  claim @counted_dies() == 0
+  claim @counted_dies() == 0 and @waiting_dies() == 0
   claim every x: i32, y: i32 {
     @at(x, y) == if (old self).at(x, y) == :no_die { :no_die } else { :uncounted }
   }
@@ -101,6 +124,13 @@ pub fn WaferMap.clear_marks(edit self) {
 }
 
 pub fn WaferMap.next_waiting(self, after: Coordinates?) -> Coordinates? {
+  claim if result is some(next) { @at(next.x, next.y) == :waiting and next.is_after(after) }
+  claim every die: Coordinates {
+    if @at(die.x, die.y) == :waiting and die.is_after(after) {
+      result is some(next) and not next.is_after(die)
+    }
+  }
+
   start = if after is some(passed) { @count_through(passed) } else { 0 }
   index = start + try @positions[start..].find(:waiting)
   Coordinates { x: i32(@min_x + index % @columns), y: i32(@min_y + index / @columns) }
