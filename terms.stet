@@ -87,8 +87,8 @@ spec fn Counter.has_reached_limit(self, site: Int) -> Bool {
 }
 
 // Whether the die at (x, y) is one of these.
-spec fn Counter.is_among(self, failed: [Fail], x: i32, y: i32) -> Bool {
-  any each in failed { each.index == @map.index_of(x, y) }
+spec fn Counter.is_among(self, streak: [Fail], x: i32, y: i32) -> Bool {
+  any failed in streak { failed.index == @map.index_of(x, y) }
 }
 
 // This adds the other sites up, where the code subtracts from a running total.

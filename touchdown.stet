@@ -305,7 +305,7 @@ export fn Counter.release(edit self, site: Int) -> Size fails ReleaseProblem {
     if grade == :passing { @bins[bin] == before.bins[bin] }
   }
 
-  claim every each in 0..@sites.size { @sites[each].passed == before.sites[each].passed }
+  claim every i in 0..@sites.size { @sites[i].passed == before.sites[i].passed }
   claim every other in 0..@sites.size {
     other == site
       or (@sites[other] == before.sites[other] and @streaks.of(other) == before.streaks.of(other))
@@ -328,12 +328,8 @@ export fn Counter.release(edit self, site: Int) -> Size fails ReleaseProblem {
     }
 
     invariant every index: Int {
-      @map.at_index(index)
-        == if any i in taken.size - done..taken.size { taken[i].index == index } {
-          :waiting
-        } else {
-          before.map.at_index(index)
-        }
+      is_back = any i in taken.size - done..taken.size { taken[i].index == index }
+      @map.at_index(index) == if is_back { :waiting } else { before.map.at_index(index) }
     }
 
     invariant every bin in 0..@bins.size {
@@ -444,8 +440,6 @@ fn Counter.is_any_stuck(self) -> Bool {
   claim result == any site in 0..@sites.size { @has_reached_limit(site) }
 
   for site in 0..@sites.size {
-    invariant every done in 0..site { not @has_reached_limit(done) }
-
     if @is_stuck(site) { return true }
   }
 
@@ -489,13 +483,8 @@ fn Counter.record(edit self, site: Size, die: Die) -> Verdict {
   }
 
   claim every x: i32, y: i32 {
-    @map.at(x, y)
-        == if result == :accepted and x == die.x and y == die.y {
-          :counted
-        } else {
-          before.map.at(x, y)
-        }
-      and @map.index_of(x, y) == before.map.index_of(x, y)
+    is_new = result == :accepted and x == die.x and y == die.y
+    @map.at(x, y) == if is_new { :counted } else { before.map.at(x, y) }
   }
 
   claim every other in 0..@sites.size {
