@@ -154,6 +154,10 @@ Recording recording_open(const char *path) {
   setup->skew_rule.max_gap = parse_number(&recording, need_word(&recording), 0, INT64_MAX);
   setup->skew_rule.min_sample = parse_number(&recording, need_word(&recording), 0, INT64_MAX);
 
+  if (take_line(&recording, "stuck")) {
+    setup->stuck_limit = parse_number(&recording, need_word(&recording), INT64_MIN, INT64_MAX);
+  }
+
   read_layout(&recording);
   return recording;
 }

@@ -3,6 +3,7 @@
 #include <stdarg.h>
 #include <stdio.h>
 #include <stdlib.h>
+#include <string.h>
 
 #include "recording.h"
 #include "touchdown.h"
@@ -13,6 +14,7 @@ static const char *const setup_problems[] = {
     [touchdown_SetupProblem_no_bins] = "there are no bins",
     [touchdown_SetupProblem_bad_skew_rule] =
         "skew needs a gap up to 10000, and a sample of 1 or more",
+    [touchdown_SetupProblem_bad_stuck_limit] = "stuck needs a limit of 0 or more",
 };
 
 static const char *const refusals[] = {
@@ -29,6 +31,13 @@ static const char *const standings[] = {
     [touchdown_Standing_low] = "low",
     [touchdown_Standing_high] = "high",
 };
+
+// What the report has said so far of a wafer, so that it only prints the changes.
+typedef struct {
+  bool is_skewed;
+  bool is_any_stuck;  // As of the last touchdown.
+  bool *is_stuck;  // For each site.
+} Shown;
 
 // This follows each write, so that the report has no hole, and errno still holds the cause.
 static void stop_if_write_failed(void) {
@@ -54,6 +63,15 @@ static void print_refusals(const touchdown_Counter *counter, long step,
     touchdown_Die die = dies.data[site].value;
     print("  touchdown %ld: site %zu: refused (%" PRId32 ", %" PRId32 ") in bin %" PRId32 ": %s\n",
           step, site, die.x, die.y, die.bin, reason);
+  }
+}
+
+static void print_stuck_changes(const touchdown_Counter *counter, long step, Shown *shown) {
+  for (size_t site = 0; site < touchdown_Counter_site_counts(counter).size; site++) {
+    bool is_stuck = touchdown_Counter_streak(counter, (int64_t)site).value.is_stuck;
+    if (is_stuck == shown->is_stuck[site]) continue;
+    print("  touchdown %ld: site %zu %s\n", step, site, is_stuck ? "stuck" : "no longer stuck");
+    shown->is_stuck[site] = is_stuck;
   }
 }
 
@@ -86,7 +104,9 @@ static void print_counts(const touchdown_Counter *counter) {
 
 static void probe_wafer(touchdown_Counter *counter, Recording *recording) {
   touchdown_DieOrNoneSlice dies = {recording->dies, recording->setup.site_count};
-  bool was_skewed = false;
+  bool is_stuck[dies.size];
+  memset(is_stuck, 0, sizeof is_stuck);
+  Shown shown = {.is_stuck = is_stuck};
 
   for (long step = 1; recording_next_touchdown(recording); step++) {
     touchdown_ReportOrTouchdownProblem result = touchdown_Counter_touchdown(counter, dies);
@@ -94,8 +114,10 @@ static void probe_wafer(touchdown_Counter *counter, Recording *recording) {
     if (result.kind != touchdown_ReportOrTouchdownProblem_ok) abort();
 
     if (result.ok.refused > 0) print_refusals(counter, step, dies);
-    if (result.ok.is_skewed != was_skewed) print_flag(counter, step, result.ok.is_skewed);
-    was_skewed = result.ok.is_skewed;
+    if (result.ok.is_any_stuck || shown.is_any_stuck) print_stuck_changes(counter, step, &shown);
+    if (result.ok.is_skewed != shown.is_skewed) print_flag(counter, step, result.ok.is_skewed);
+    shown.is_any_stuck = result.ok.is_any_stuck;
+    shown.is_skewed = result.ok.is_skewed;
   }
 }
 

@@ -28,6 +28,7 @@ check() {
 check 0 "$(cat recordings/stuck_needle.expected)" "" <recordings/stuck_needle.txt
 
 setup='sites 2\nbins FP\nskew 5000 1\norigin 0 0\nrow ooo\nrow oo.\n'
+not_64_bits="expected a number from -9223372036854775808 to 9223372036854775807"
 
 # The flag rises and drops, a wafer is empty, and the lines end in CR LF.
 printf "${setup}wafer\ntouchdown 0,0,1 1,0,0\ntouchdown - 2,0,1\nwafer\n" |
@@ -138,6 +139,45 @@ wafer 1
 $(seq -f '  site %.0f: 2 passed, 0 failed, in line' 0 65533)
   site 65534: 0 passed, 2 failed, low" ""
 
+# Refusals come first, then the sites that change by rising site, and then the flag. A site that stays
+# stuck isn't named again, unless it's on the next wafer.
+check 0 "\
+wafer 1
+  touchdown 1: site 1 stuck
+  touchdown 2: site 2: refused (9, 9) in bin 1: off the map
+  touchdown 2: site 0 stuck
+  touchdown 2: site 1 no longer stuck
+  touchdown 2: skew flag up, site 0 low, site 1 high
+  accepted: 4
+  bin 0: 3
+  bin 1: 1
+  site 0: 0 passed, 2 failed, low
+  site 1: 1 passed, 1 failed, high
+  site 2: 0 passed, 0 failed, too few dies to judge
+wafer 2
+  touchdown 1: site 0 stuck
+  touchdown 2: site 0 no longer stuck
+  accepted: 2
+  bin 0: 1
+  bin 1: 1
+  site 0: 1 passed, 1 failed, too few dies to judge
+  site 1: 0 passed, 0 failed, too few dies to judge
+  site 2: 0 passed, 0 failed, too few dies to judge" "" <<END
+sites 3
+bins FP
+skew 2500 1
+stuck 1
+origin 0 0
+row oooo
+wafer
+touchdown - 0,0,0 -
+touchdown 1,0,0 2,0,1 9,9,1
+touchdown 3,0,0 - -
+wafer
+touchdown 0,0,0 - -
+touchdown 1,0,1 - -
+END
+
 # A damaged touchdown stops the replay, and its wafer gets no totals.
 bad_touchdown() { printf "${setup}wafer\n$1\n" | check 1 "wafer 1" "run:8: $2"; }
 bad_touchdown 'touchdown 0,0,1' "the line has too few words"
@@ -228,6 +268,15 @@ bad_setup 's/5000 1/5000 0/' "run: skew needs a gap up to 10000, and a sample of
 for skew in '-1 1' '5000 -1' '5000 9223372036854775808'; do
   bad_setup "s/5000 1/$skew/" "run:3: expected a number from 0 to 9223372036854775807"
 done
+bad_setup '3a stuck -1' "run: stuck needs a limit of 0 or more"
+bad_setup '3a stuck' "run:4: the line has too few words"
+bad_setup '3a stuck 2 2' "run:4: the line has too many words"
+for limit in x 1.5 9223372036854775808; do
+  bad_setup "3a stuck $limit" "run:4: $not_64_bits"
+done
+bad_setup '2a stuck 2' "run:3: expected a 'skew' line"
+bad_setup '3a stuck 2\nstuck 2' "run:5: expected a 'origin' line"
+bad_setup '4a stuck 2' "run:5: expected a 'row' line"
 bad_setup 's/origin 0 0/origin 0/' "run:4: the line has too few words"
 bad_setup '/row/d' "run:4: expected a 'row' line"
 bad_setup 's/oo\./oo/' "run:6: the rows differ in length"
