@@ -168,20 +168,26 @@ bool recording_next_wafer(Recording *recording) {
   return false;
 }
 
-bool recording_next_touchdown(Recording *recording) {
+Step recording_next_step(Recording *recording) {
+  if (take_line(recording, "release")) {
+    recording->released_site = parse_number(recording, need_word(recording), INT64_MIN, INT64_MAX);
+    need_end_of_line(recording);
+    return RELEASE;
+  }
+
   if (!take_line(recording, "touchdown")) {
     // A line that's garbled mustn't pass for the end of the wafer.
     if (recording->keyword && strcmp(recording->keyword, "wafer") != 0) {
       refuse(recording, "expected a 'touchdown' or 'wafer' line");
     }
-    return false;
+    return END_OF_WAFER;
   }
 
   for (size_t site = 0; site < recording->setup.site_count; site++) {
     recording->dies[site] = parse_die(recording, need_word(recording));
   }
   need_end_of_line(recording);
-  return true;
+  return TOUCHDOWN;
 }
 
 void recording_close(Recording *recording) {

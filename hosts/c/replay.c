@@ -25,6 +25,11 @@ static const char *const refusals[] = {
     [touchdown_Verdict_unknown_bin] = "unknown bin",
 };
 
+static const char *const release_problems[] = {
+    [touchdown_ReleaseProblem_unknown_site] = "no such site",
+    [touchdown_ReleaseProblem_not_stuck] = "not stuck",
+};
+
 static const char *const standings[] = {
     [touchdown_Standing_too_few] = "too few dies to judge",
     [touchdown_Standing_in_line] = "in line",
@@ -75,8 +80,8 @@ static void print_stuck_changes(const touchdown_Counter *counter, long step, Sho
   }
 }
 
-static void print_flag(const touchdown_Counter *counter, long step, bool is_skewed) {
-  print("  touchdown %ld: skew flag %s", step, is_skewed ? "up" : "down");
+static void print_flag(const touchdown_Counter *counter, bool is_skewed) {
+  print("skew flag %s", is_skewed ? "up" : "down");
   for (size_t site = 0; site < touchdown_Counter_site_counts(counter).size; site++) {
     touchdown_Standing standing = touchdown_Counter_standing(counter, (int64_t)site).value;
     if (standing == touchdown_Standing_low || standing == touchdown_Standing_high) {
@@ -102,22 +107,59 @@ static void print_counts(const touchdown_Counter *counter) {
   }
 }
 
+static void print_waiting(const touchdown_Counter *counter) {
+  if (touchdown_Counter_waiting_count(counter) == 0) return;
+
+  print("  awaiting retest:");
+  touchdown_CoordinatesOrNone die = {.is_some = false};
+  while ((die = touchdown_Counter_next_waiting(counter, die)).is_some) {
+    print(" (%" PRId32 ", %" PRId32 ")", die.value.x, die.value.y);
+  }
+  print("\n");
+}
+
+static void touch_down(touchdown_Counter *counter, long step, touchdown_DieOrNoneSlice dies,
+                       Shown *shown) {
+  touchdown_ReportOrTouchdownProblem result = touchdown_Counter_touchdown(counter, dies);
+  // It only fails without an entry for each site, and the recording always gives those.
+  if (result.kind != touchdown_ReportOrTouchdownProblem_ok) abort();
+
+  if (result.ok.refused > 0) print_refusals(counter, step, dies);
+  if (result.ok.is_any_stuck || shown->is_any_stuck) print_stuck_changes(counter, step, shown);
+  shown->is_any_stuck = result.ok.is_any_stuck;
+
+  if (result.ok.is_skewed == shown->is_skewed) return;
+  shown->is_skewed = result.ok.is_skewed;
+  print("  touchdown %ld: ", step);
+  print_flag(counter, shown->is_skewed);
+}
+
+static void release(touchdown_Counter *counter, int64_t site, Shown *shown) {
+  touchdown_IntOrReleaseProblem result = touchdown_Counter_release(counter, site);
+  if (result.kind == touchdown_IntOrReleaseProblem_failed) {
+    print("  release: site %" PRId64 ": refused: %s\n", site, release_problems[result.failed]);
+    return;
+  }
+
+  print("  release: site %" PRId64 ": took back %" PRId64 "\n", site, result.ok);
+  shown->is_stuck[site] = false;
+
+  if (touchdown_Counter_is_skewed(counter) == shown->is_skewed) return;
+  shown->is_skewed = !shown->is_skewed;
+  print("  release: ");
+  print_flag(counter, shown->is_skewed);
+}
+
 static void probe_wafer(touchdown_Counter *counter, Recording *recording) {
   touchdown_DieOrNoneSlice dies = {recording->dies, recording->setup.site_count};
   bool is_stuck[dies.size];
   memset(is_stuck, 0, sizeof is_stuck);
   Shown shown = {.is_stuck = is_stuck};
+  long touchdowns = 0;
 
-  for (long step = 1; recording_next_touchdown(recording); step++) {
-    touchdown_ReportOrTouchdownProblem result = touchdown_Counter_touchdown(counter, dies);
-    // It only fails without an entry for each site, and the recording always gives those.
-    if (result.kind != touchdown_ReportOrTouchdownProblem_ok) abort();
-
-    if (result.ok.refused > 0) print_refusals(counter, step, dies);
-    if (result.ok.is_any_stuck || shown.is_any_stuck) print_stuck_changes(counter, step, &shown);
-    if (result.ok.is_skewed != shown.is_skewed) print_flag(counter, step, result.ok.is_skewed);
-    shown.is_any_stuck = result.ok.is_any_stuck;
-    shown.is_skewed = result.ok.is_skewed;
+  for (Step next; (next = recording_next_step(recording)) != END_OF_WAFER;) {
+    if (next == TOUCHDOWN) touch_down(counter, ++touchdowns, dies, &shown);
+    if (next == RELEASE) release(counter, recording->released_site, &shown);
   }
 }
 
@@ -140,6 +182,7 @@ int main(int argc, char **argv) {
     print("wafer %ld\n", wafer);
     probe_wafer(counter, &recording);
     print_counts(counter);
+    print_waiting(counter);
     touchdown_Counter_next_wafer(counter);
   }
 

@@ -178,6 +178,176 @@ touchdown 0,0,0 - -
 touchdown 1,0,1 - -
 END
 
+# Replays the steps on standard input, after this start as edited by sed, and expects this report.
+retest_start='sites 2\nbins FPF\nskew 5000 2\nstuck 2\norigin 0 0\nrow ooooo\nrow ooooo\nwafer\n'
+check_steps() { { printf "$retest_start" | sed "$1"; cat; } | check 0 "$2" ""; }
+
+# A streak longer than the limit is taken back from two bins, and part of it is retested.
+check_steps '' "\
+wafer 1
+  touchdown 3: site 1 stuck
+  touchdown 3: skew flag up, site 0 high, site 1 low
+  release: site 1: took back 3
+  release: skew flag down
+  touchdown 6: site 1: refused (1, 1) in bin 1: already counted
+  accepted: 7
+  bin 1: 6
+  bin 2: 1
+  site 0: 5 passed, 0 failed, in line
+  site 1: 1 passed, 1 failed, in line
+  awaiting retest: (3, 1)" <<END
+touchdown 0,0,1 0,1,1
+touchdown 1,0,1 1,1,0
+touchdown 2,0,1 2,1,2
+touchdown 3,0,1 3,1,0
+release 1
+touchdown 1,1,1 2,1,2
+touchdown - 1,1,1
+END
+
+# Idle sites and refused dies leave a streak alone. A pass ends it, and its fails stand.
+check_steps '' "\
+wafer 1
+  touchdown 3: site 0: refused (9, 9) in bin 1: off the map
+  touchdown 4: site 0: refused (1, 0) in bin 7: unknown bin
+  release: site 0: refused: not stuck
+  touchdown 5: site 0 stuck
+  touchdown 6: site 0 no longer stuck
+  release: site 0: refused: not stuck
+  release: site 2: refused: no such site
+  release: site -1: refused: no such site
+  touchdown 7: site 0: refused (0, 0) in bin 1: already counted
+  accepted: 3
+  bin 0: 1
+  bin 1: 1
+  bin 2: 1
+  site 0: 1 passed, 2 failed, too few dies to judge
+  site 1: 0 passed, 0 failed, too few dies to judge" <<END
+touchdown 0,0,0 -
+touchdown - -
+touchdown 9,9,1 -
+touchdown 1,0,7 -
+release 0
+touchdown 1,0,2 -
+touchdown 2,0,1 -
+release 0
+release 2
+release -1
+touchdown 0,0,1 -
+END
+
+# A die is taken back twice, from two sites. A refused retest goes on waiting. The next wafer starts
+# clean.
+check_steps '' "\
+wafer 1
+  touchdown 2: site 0 stuck
+  touchdown 2: site 1 stuck
+  release: site 1: took back 2
+  release: site 1: refused: not stuck
+  touchdown 3: site 1: refused (3, 1) in bin 9: unknown bin
+  release: site 0: took back 3
+  accepted: 0
+  site 0: 0 passed, 0 failed, too few dies to judge
+  site 1: 0 passed, 0 failed, too few dies to judge
+  awaiting retest: (1, 0) (2, 0) (3, 1) (4, 1)
+wafer 2
+  release: site 0: refused: not stuck
+  accepted: 1
+  bin 0: 1
+  site 0: 0 passed, 1 failed, too few dies to judge
+  site 1: 0 passed, 0 failed, too few dies to judge" <<END
+touchdown 4,1,0 3,1,2
+touchdown 2,0,0 1,0,0
+release 1
+release 1
+touchdown 1,0,0 3,1,9
+release 0
+wafer
+touchdown 1,0,0 -
+release 0
+END
+
+# A release raises the flag. The other site keeps its fails.
+check_steps 's/5000/2500/' "\
+wafer 1
+  touchdown 4: site 0 stuck
+  touchdown 4: site 1 stuck
+  release: site 0: took back 2
+  release: skew flag up, site 0 high, site 1 low
+  accepted: 6
+  bin 0: 2
+  bin 1: 4
+  site 0: 2 passed, 0 failed, high
+  site 1: 2 passed, 2 failed, low
+  awaiting retest: (2, 0) (3, 0)" <<END
+touchdown 0,0,1 0,1,1
+touchdown 1,0,1 1,1,1
+touchdown 2,0,0 2,1,0
+touchdown 3,0,0 3,1,0
+release 0
+END
+
+# A die that two sites name at once joins only the lower site's streak.
+check_steps 's/stuck 2/stuck 1/' "\
+wafer 1
+  touchdown 1: site 1: refused (0, 0) in bin 0: already counted
+  touchdown 1: site 0 stuck
+  release: site 1: refused: not stuck
+  release: site 0: took back 1
+  touchdown 2: site 1 stuck
+  accepted: 1
+  bin 2: 1
+  site 0: 0 passed, 0 failed, too few dies to judge
+  site 1: 0 passed, 1 failed, too few dies to judge" <<END
+touchdown 0,0,0 0,0,0
+release 1
+release 0
+touchdown - 0,0,2
+END
+
+# With a limit of 0, or with none, nothing is stuck.
+for no_limit in 's/stuck 2/stuck 0/' '/stuck/d'; do
+  check_steps "$no_limit" "\
+wafer 1
+  release: site 0: refused: not stuck
+  accepted: 3
+  bin 0: 3
+  site 0: 0 passed, 3 failed, too few dies to judge
+  site 1: 0 passed, 0 failed, too few dies to judge" <<END
+touchdown 0,0,0 -
+touchdown 1,0,0 -
+touchdown 2,0,0 -
+release 0
+END
+done
+
+# A release may come first. A site's number isn't cut down to one that exists, and a released site
+# isn't said to be no longer stuck, but is named when it sticks again.
+check_steps 's/stuck 2/stuck 1/' "\
+wafer 1
+  release: site 0: refused: not stuck
+  touchdown 1: site 0 stuck
+  release: site 65536: refused: no such site
+  release: site 4294967296: refused: no such site
+  release: site -9223372036854775808: refused: no such site
+  release: site 0: took back 1
+  touchdown 2: site 0 stuck
+  release: site 0: took back 1
+  accepted: 1
+  bin 1: 1
+  site 0: 1 passed, 0 failed, too few dies to judge
+  site 1: 0 passed, 0 failed, too few dies to judge" <<END
+release 0
+touchdown 0,0,0 -
+release 65536
+release 4294967296
+release -9223372036854775808
+release 0
+touchdown 0,0,0 -
+release 0
+touchdown 0,0,1 -
+END
+
 # A damaged touchdown stops the replay, and its wafer gets no totals.
 bad_touchdown() { printf "${setup}wafer\n$1\n" | check 1 "wafer 1" "run:8: $2"; }
 bad_touchdown 'touchdown 0,0,1' "the line has too few words"
@@ -190,6 +360,12 @@ for die in 4294967296,0,1 2147483648,0,1 0,-2147483649,1 0,0,4294967297 0x0,0,1 
   0,0,1x; do
   bad_touchdown "touchdown $die -" "expected a number from -2147483648 to 2147483647"
 done
+
+# So does a damaged release.
+bad_touchdown 'release' "the line has too few words"
+bad_touchdown 'release 0 1' "the line has too many words"
+bad_touchdown 'release x' "$not_64_bits"
+bad_touchdown 'release 9223372036854775808' "$not_64_bits"
 
 # The wafers before the damage keep their totals. Blank lines and comments count as lines.
 printf "$setup$stuck_wafer\n# Next\nwafer\ntouchdown 0,0\n" | check 1 "\
@@ -209,6 +385,7 @@ cat >"$work/session" <<END
 sites 2
 bins FPFFFFFFFFFFF
 skew 5000 1
+stuck 1
 origin -1 10
 row oo.
 row .oo
@@ -216,19 +393,30 @@ row .oo
 wafer
 >wafer 1
 touchdown 0,10,1 -1,10,12
+>  touchdown 1: site 1 stuck
 >  touchdown 1: skew flag up, site 0 high, site 1 low
 # A retest
 touchdown - 0,10,10$(printf '\r')
 >  touchdown 2: site 1: refused (0, 10) in bin 10: already counted
+release 10
+>  release: site 10: refused: no such site
+release 1
+>  release: site 1: took back 1
+>  release: skew flag down
+touchdown - 0,11,12
+>  touchdown 3: site 1 stuck
+>  touchdown 3: skew flag up, site 0 high, site 1 low
 wafer
 >  accepted: 2
 >  bin 1: 1
 >  bin 12: 1
 >  site 0: 1 passed, 0 failed, high
 >  site 1: 0 passed, 1 failed, low
+>  awaiting retest: (-1, 10)
 >wafer 2
 touchdown 1,11,11 -1,11,12
 >  touchdown 1: site 1: refused (-1, 11) in bin 12: off the map
+>  touchdown 1: site 0 stuck
 END
 grep -v '^>' "$work/session" >"$work/whole"
 
@@ -284,6 +472,7 @@ bad_setup 's/oo\./oo.o/' "run:6: the rows differ in length"
 bad_setup 's/oo\./oo. o/' "run:6: the line has too many words"
 bad_setup 's/oo\./oox/' "run:6: expected o or . for each position"
 bad_setup 's/row oo\./touchdown - -/' "run:6: expected a 'wafer' line"
+bad_setup 's/row oo\./release 0/' "run:6: expected a 'wafer' line"
 check 1 "" "run:0: expected a 'sites' line" </dev/null
 
 # It takes exactly one argument.
