@@ -26,6 +26,7 @@ check() {
 }
 
 check 0 "$(cat recordings/stuck_needle.expected)" "" <recordings/stuck_needle.txt
+check 0 "$(cat recordings/retest.expected)" "" <recordings/retest.txt
 
 setup='sites 2\nbins FP\nskew 5000 1\norigin 0 0\nrow ooo\nrow oo.\n'
 not_64_bits="expected a number from -9223372036854775808 to 9223372036854775807"
