@@ -25,6 +25,13 @@
 #error "reading a counter or starting a wafer has to return without a panic or any use of the heap"
 #endif
 
+#if !defined touchdown_stet_finishes_Counter_release ||       \
+    !defined touchdown_stet_finishes_Counter_streak ||        \
+    !defined touchdown_stet_finishes_Counter_waiting_count || \
+    !defined touchdown_stet_finishes_Counter_next_waiting
+#error "a release, or asking about one, has to return without a panic or any use of the heap"
+#endif
+
 #define EXPECT(condition) expect(condition, #condition, __LINE__)
 
 static void expect(bool holds, const char *condition, int line) {
@@ -140,6 +147,59 @@ static void test_every_outcome_leaves_the_heap_alone(void) {
   touchdown_drop_Counter(&counter);
 }
 
+static bool is_release_refused(touchdown_Counter *counter, int64_t site,
+                               touchdown_ReleaseProblem problem) {
+  touchdown_IntOrReleaseProblem result = touchdown_Counter_release(counter, site);
+  return result.kind == touchdown_IntOrReleaseProblem_failed && result.failed == problem;
+}
+
+static int64_t release(touchdown_Counter *counter, int64_t site) {
+  touchdown_IntOrReleaseProblem result = touchdown_Counter_release(counter, site);
+  EXPECT(result.kind == touchdown_IntOrReleaseProblem_ok);
+  return result.ok;
+}
+
+static const touchdown_CoordinatesOrNone from_the_start = {.is_some = false};
+
+static void test_a_release_and_a_retest_leave_the_heap_alone(void) {
+  touchdown_Setup setup = small_setup();
+  setup.stuck_limit = 2;
+  touchdown_Counter counter = new_counter(setup);
+  long calls_after_setup = heap_calls;
+
+  EXPECT(!touch(&counter, die(0, 0, PASS_BIN), die(-1, 0, FAIL_BIN)).is_any_stuck);
+  EXPECT(is_release_refused(&counter, 1, touchdown_ReleaseProblem_not_stuck));
+  EXPECT(is_release_refused(&counter, 2, touchdown_ReleaseProblem_unknown_site));
+  EXPECT(touch(&counter, no_die, die(0, -1, FAIL_BIN)).is_any_stuck);
+  touchdown_StreakOrNone streak = touchdown_Counter_streak(&counter, 1);
+  EXPECT(streak.is_some && streak.value.length == 2 && streak.value.is_stuck);
+  EXPECT(!touchdown_Counter_streak(&counter, 2).is_some);
+
+  EXPECT(release(&counter, 1) == 2 && touchdown_Counter_waiting_count(&counter) == 2);
+  touchdown_CoordinatesOrNone next = touchdown_Counter_next_waiting(&counter, from_the_start);
+  EXPECT(next.is_some && next.value.x == 0 && next.value.y == -1);
+
+  // The list can be carried on from a die that has since been retested.
+  EXPECT(touch(&counter, die(0, -1, PASS_BIN), no_die).refused == 0);
+  next = touchdown_Counter_next_waiting(&counter, next);
+  EXPECT(next.is_some && next.value.x == -1 && next.value.y == 0);
+  EXPECT(!touchdown_Counter_next_waiting(&counter, next).is_some);
+
+  EXPECT(heap_calls == calls_after_setup);
+  touchdown_drop_Counter(&counter);
+}
+
+static void test_a_setup_that_leaves_out_the_stuck_limit_is_never_stuck(void) {
+  touchdown_Counter counter = new_counter(small_setup());
+  for (int32_t x = -1; x <= 1; x++) {
+    EXPECT(!touch(&counter, die(x, 0, FAIL_BIN), no_die).is_any_stuck);
+  }
+
+  touchdown_Streak streak = touchdown_Counter_streak(&counter, 0).value;
+  EXPECT(streak.length == 3 && !streak.is_stuck);
+  touchdown_drop_Counter(&counter);
+}
+
 static void test_the_counter_keeps_its_own_setup(void) {
   uint8_t has_die[9];
   memset(has_die, 1, sizeof has_die);
@@ -207,6 +267,10 @@ static void test_a_bad_setup_is_a_failure(void) {
   setup = small_setup();
   setup.skew_rule.max_gap = -1;
   EXPECT(is_refused(setup, touchdown_SetupProblem_bad_skew_rule));
+
+  setup = small_setup();
+  setup.stuck_limit = -1;
+  EXPECT(is_refused(setup, touchdown_SetupProblem_bad_stuck_limit));
 }
 
 // Whether making a counter aborts. It's tried in a child, which leaves no message or core file.
@@ -235,17 +299,26 @@ static void test_a_counter_needs_memory_and_real_grades(void) {
   EXPECT(new_counter_aborts(setup, true));
 }
 
-// Probes a square wafer of 16.8 million dies twice over. Every die passes but the last site's.
-static void test_a_huge_wafer(uint16_t site_count) {
-  enum { SIDE = 4096, DIE_COUNT = SIDE * SIDE };
+enum { SIDE = 4096, DIE_COUNT = SIDE * SIDE };
+
+static touchdown_Counter new_huge_counter(uint16_t site_count, int64_t stuck_limit) {
   uint8_t *has_die = malloc(DIE_COUNT);
-  touchdown_DieOrNone *dies = malloc(site_count * sizeof *dies);
-  EXPECT(has_die && dies);
+  EXPECT(has_die);
   memset(has_die, 1, DIE_COUNT);
   touchdown_Setup setup = small_setup();
   setup.layout = (touchdown_Layout){.columns = SIDE, .rows = SIDE, .has_die = {has_die, DIE_COUNT}};
   setup.site_count = site_count;
+  setup.stuck_limit = stuck_limit;
   touchdown_Counter counter = new_counter(setup);
+  free(has_die);
+  return counter;
+}
+
+// Probes a square wafer of 16.8 million dies twice over. Every die passes but the last site's.
+static void test_a_huge_wafer(uint16_t site_count) {
+  touchdown_Counter counter = new_huge_counter(site_count, 0);
+  touchdown_DieOrNone *dies = malloc(site_count * sizeof *dies);
+  EXPECT(dies);
   long calls_after_setup = heap_calls;
 
   int64_t refused = 0;
@@ -272,11 +345,47 @@ static void test_a_huge_wafer(uint16_t site_count) {
 
   touchdown_drop_Counter(&counter);
   free(dies);
-  free(has_die);
+}
+
+// Fails each of 16.8 million dies, releases every site, and lists the dies. It would never finish if
+// a touchdown's time grew with a streak, or if each release or each listed die read the whole map.
+static void test_a_huge_wafer_is_taken_back(uint16_t site_count) {
+  touchdown_Counter counter = new_huge_counter(site_count, 1);
+  touchdown_DieOrNone *dies = malloc(site_count * sizeof *dies);
+  EXPECT(dies);
+  long calls_after_setup = heap_calls;
+
+  for (int32_t next = 0; next < DIE_COUNT;) {
+    for (int site = 0; site < site_count; site++, next++) {
+      dies[site] = next < DIE_COUNT ? die(next % SIDE, next / SIDE, FAIL_BIN) : no_die;
+    }
+    touchdown_ReportOrTouchdownProblem result =
+        touchdown_Counter_touchdown(&counter, (touchdown_DieOrNoneSlice){dies, site_count});
+    EXPECT(result.kind == touchdown_ReportOrTouchdownProblem_ok && result.ok.is_any_stuck);
+  }
+
+  for (int site = 0; site < site_count; site++) {
+    EXPECT(release(&counter, site) == DIE_COUNT / site_count + (site < DIE_COUNT % site_count));
+  }
+  EXPECT(touchdown_Counter_accepted(&counter) == 0);
+  EXPECT(touchdown_Counter_waiting_count(&counter) == DIE_COUNT);
+
+  touchdown_CoordinatesOrNone waiting = from_the_start;
+  for (int32_t next = 0; next < DIE_COUNT; next++) {
+    waiting = touchdown_Counter_next_waiting(&counter, waiting);
+    EXPECT(waiting.is_some && waiting.value.x == next % SIDE && waiting.value.y == next / SIDE);
+  }
+  EXPECT(!touchdown_Counter_next_waiting(&counter, waiting).is_some);
+  EXPECT(heap_calls == calls_after_setup);
+
+  touchdown_drop_Counter(&counter);
+  free(dies);
 }
 
 int main(void) {
   test_every_outcome_leaves_the_heap_alone();
+  test_a_release_and_a_retest_leave_the_heap_alone();
+  test_a_setup_that_leaves_out_the_stuck_limit_is_never_stuck();
   test_the_counter_keeps_its_own_setup();
   test_x_and_y_are_kept_apart();
   test_an_idle_site_is_not_counted_for_its_old_die();
@@ -284,5 +393,7 @@ int main(void) {
   test_a_counter_needs_memory_and_real_grades();
   test_a_huge_wafer(16);
   test_a_huge_wafer(UINT16_MAX);
+  test_a_huge_wafer_is_taken_back(1);
+  test_a_huge_wafer_is_taken_back(UINT16_MAX);
   EXPECT(live_blocks == 0);
 }

@@ -349,6 +349,27 @@ release 0
 touchdown 0,0,1 -
 END
 
+# Every one of the most sites sticks at once, and the last is released.
+check 0 "\
+wafer 1
+$(seq -f '  touchdown 1: site %.0f stuck' 0 65534)
+  release: site 65534: took back 1
+  accepted: 65534
+  bin 0: 65534
+$(seq -f '  site %.0f: 0 passed, 1 failed, in line' 0 65533)
+  site 65534: 0 passed, 0 failed, too few dies to judge
+  awaiting retest: (65534, -7)" "" <<END
+sites 65535
+bins F
+skew 0 1
+stuck 1
+origin 0 -7
+row $(seq 65535 | sed 's/.*/o/' | tr -d '\n')
+wafer
+touchdown $(seq -s ' ' -f '%.0f,-7,0' 0 65534)
+release 65534
+END
+
 # A damaged touchdown stops the replay, and its wafer gets no totals.
 bad_touchdown() { printf "${setup}wafer\n$1\n" | check 1 "wafer 1" "run:8: $2"; }
 bad_touchdown 'touchdown 0,0,1' "the line has too few words"
