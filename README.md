@@ -2,7 +2,8 @@
 
 A library that a prober's control loop, in C, calls after each touchdown. It counts a wafer's dies by
 bin and by site, refuses a die that's off the map or already counted, and raises a flag when one
-site's yield is too far from the others'.
+site's yield is too far from the others'. It also says at once when a site has failed too many dies in
+a row, and can take those dies back for a retest.
 
 ## Try it
 This builds the library and a small control loop, and replays two wafers. A needle sticks on the second.
@@ -21,6 +22,7 @@ wafer 2
   touchdown 17: skew flag up, site 2 low
   …
 ```
+recordings/retest.txt shows a stuck site, its release and the retest.
 
 ## Call it from C
 dist/c/touchdown.h describes each call. Build this as above, in place of the two C files.
@@ -38,6 +40,7 @@ int main(void) {
       .site_count = 2,
       .grades = {grades, 2},  // Bin 0 fails, and bin 1 passes.
       .skew_rule = {.max_gap = 1500, .min_sample = 30},  // 15 points of yield, over 30 dies
+      .stuck_limit = 8,  // A site is stuck after 8 fails in a row. Leave it out for no limit.
   };
   touchdown_CounterOrSetupProblem made = touchdown_Counter_new(&setup);
   if (made.kind != touchdown_CounterOrSetupProblem_ok) return 1;
@@ -56,6 +59,18 @@ int main(void) {
   touchdown_VerdictSlice verdicts = touchdown_Counter_verdicts(counter);
   if (verdicts.data[1] == touchdown_Verdict_off_map) puts("site 1 was off the map");  // It was.
 
+  for (int site = 0; result.ok.is_any_stuck && site < setup.site_count; site++) {
+    if (!touchdown_Counter_streak(counter, site).value.is_stuck) continue;
+    printf("clean site %d\n", site);
+    touchdown_Counter_release(counter, site);  // Once it's clean, this takes back its streak.
+  }
+
+  // Any site may retest the dies that were taken back. They come by rising y, and then x.
+  touchdown_CoordinatesOrNone waiting = {.is_some = false};
+  while ((waiting = touchdown_Counter_next_waiting(counter, waiting)).is_some) {
+    printf("retest (%d, %d)\n", waiting.value.x, waiting.value.y);
+  }
+
   touchdown_Counter_next_wafer(counter);
   touchdown_drop_Counter(counter);
 }
@@ -64,7 +79,8 @@ int main(void) {
 out, or if a grade is neither of the two constants. A slice that the counter returns is good until
 the counter is next changed. Lock a counter yourself if several threads use it.
 
-A die takes about 12 ns, and the map takes a byte for each position.
+A die takes about 12 ns, and the counter takes 17 bytes for each position of the map. A release's time
+grows with the streak, and listing all the waiting dies reads the map once.
 
 ## Recordings
 The lines come in this order. Blank ones, and those that start with `#`, are skipped. Every line ends
@@ -75,10 +91,12 @@ in a newline, even the last, so that one which was cut off can't pass for a whol
 | `sites 2` | The number of sites |
 | `bins FPF` | Whether each bin passes or fails, from bin 0 |
 | `skew 1500 30` | The widest allowed gap, in hundredths of a percentage point, and the minimum sample |
+| `stuck 8` | How many fails in a row make a site stuck. With 0, or without this line, none ever is |
 | `origin -1 0` | The x and y of the first row's first position |
 | `row .o.` | One line for each row of the map, with y rising. `o` is a die |
 | `wafer` | Starts a wafer, whose touchdowns follow. There may be several wafers |
 | `touchdown 0,0,1 -` | `x,y,bin` for each site, or `-` if it tested nothing |
+| `release 1` | Takes back a stuck site's streak. It may stand anywhere among a wafer's touchdowns |
 
 ## What's proved
 - A setup is refused exactly when it breaks a limit in NOTES.md, and the problem that it's given is
@@ -86,18 +104,32 @@ in a newline, even the last, so that one which was cut off can't pass for a whol
 - A touchdown fails exactly when it doesn't have one entry for each site. It then changes nothing, so
   none of its dies is counted, and the verdicts are still those of the one before.
 - The bin counts add up to the number of dies accepted on this wafer, and so do the site counts.
-- No die is counted twice on a wafer, even if two sites name it at once.
+- No die is counted twice on a wafer, even if two sites name it at once. Once a die has been accepted,
+  it's either counted or awaiting retest until the next wafer. Only a release makes it wait.
 - In a touchdown that doesn't fail, a die that's off the map, already counted or in an unknown bin
-  changes no count, and its verdict says which. Any other die adds one to its own bin, and to its own
-  site's passes or fails.
+  changes no count, and its verdict says which. Any other die, including one that awaits retest, adds
+  one to its own bin, and to its own site's passes or fails.
+- An accepted fail joins its site's streak, and an accepted pass ends that streak. A touchdown changes
+  the streaks in no other way.
+- A site is stuck exactly when the limit is above 0 and its streak has reached it. A touchdown's result
+  says whether any site is.
+- A release is refused exactly when the site is unknown or isn't stuck. It then says which, and changes
+  nothing.
+- Any other release takes back exactly that site's streak, and says how many dies that was. Each
+  awaits retest, and leaves the accepted count, its own bin and that site's fails. No other die, count
+  or streak changes, and nor do the verdicts.
+- The number of waiting dies is right, and the list of them has each one, in order, and no other die.
 - The flag is up exactly when a site's yield differs from that of the others pooled by more than the
   gap, and both have the minimum sample. Nothing is rounded. Only accepted dies count toward a yield,
   so a site that reports nothing, or only dies that are refused, never raises the flag.
-- A new counter, and each new wafer, starts from nothing: no counts, no flag and no verdicts.
-- The setup never changes. A touchdown and a new wafer both keep the map, the sites, the grades and
-  the skew rule.
-- A touchdown never allocates, frees or panics, and it always returns. Starting a new wafer doesn't
-  use the heap either.
+- A new counter, and each new wafer, starts from nothing: no counts, no flag, no verdicts, no streaks
+  and nothing waiting.
+- The setup never changes. A touchdown, a release and a new wafer all keep the map, the sites, the
+  grades, the skew rule and the stuck limit.
+- A touchdown or a release never allocates, frees or panics, and it always returns. Starting a new
+  wafer doesn't use the heap either.
+- A touchdown's work has a limit that depends only on the number of sites, and not on the map or a
+  streak. That's in Stet's count of steps, and not in time.
 
 dist/c/touchdown.h lists the claims beside each call, apart from those about the heap and panics. For
 those it says that the call "finishes".
@@ -108,7 +140,7 @@ header asks, such as leaving enough stack. They trust Stet's compiler and runtim
 whether the map and the dies that C passes are the prober's real ones.
 
 ## What's checked by the build, or at run time
-- The release checks that the calls which read a counter don't use the heap, and that they return.
+- `stet release` checks that the calls which read a counter don't use the heap, and that they return.
 - `Counter_new` checks each grade as it runs. It's the only call that can abort on what it's given,
   short of a breach of the duties above.
 
@@ -118,9 +150,9 @@ whether the map and the dies that C passes are the prober's real ones.
   under the address and undefined-behavior sanitizers.
 - **The calls through the header,** including when `Counter_new` aborts, and that a refused setup or a
   dropped counter leaves no memory behind. The built library's calls of malloc and free are counted,
-  on wafers of up to 16 million dies.
+  on wafers and streaks of up to 16 million dies.
 - **This page:** its commands, its C example and its sample recording are run, and the header may list
-  no claim as unproved.
+  no claim as unproved. The example has no stuck site, so its release and retest are only compiled.
 
 model.tests also compares the counter with a plain log of dies. Nothing tests the replay when memory
 runs out, or when a map has more than 2,147,483,647 rows or columns.

@@ -37,6 +37,7 @@ sed -n '/^## Recordings/,/^## /s/^| `\([^`]*\)` |.*/\1/p' README.md >sample.txt
 report=$(dist/replay sample.txt)
 [ "$report" = "\
 wafer 1
+  release: site 1: refused: not stuck
   accepted: 1
   bin 1: 1
   site 0: 1 passed, 0 failed, too few dies to judge
