@@ -1,5 +1,5 @@
-# A made-up run of a 2 by 2 probe card. Site 2's needle sticks at the 12th touchdown, and is caught at
-# the 14th, with the skew flag still down. It's cleaned and released, and its dies are retested.
+# A made-up run of a 2 by 2 probe card. Site 2's needle sticks at the 12th touchdown, and is caught
+# at the 14th, with the skew flag still down. It's cleaned and released, and its dies are retested.
 sites 4
 bins FPPFFF
 skew 2500 15
