@@ -110,7 +110,9 @@ pub fn Streaks.end(edit self, site: Size) {
   claim every other: Int { other == site or @of(other) == (old self).of(other) }
   claim every bin: Int { @count_in_bin(bin) <= (old self).count_in_bin(bin) }
 
-  @chains[site] = Chain {}
+  // This runs for every passing die, so it leaves `latest` alone.
+  @chains[site].length = 0
+  @chains[site].dies = proof_only([])
 }
 
 pub fn Streaks.end_all(edit self) { @chains.fill(Chain {}) }
