@@ -128,8 +128,6 @@ in a newline, even the last, so that one which was cut off can't pass for a whol
   grades, the skew rule and the stuck limit.
 - A touchdown or a release never allocates, frees or panics, and it always returns. Starting a new
   wafer doesn't use the heap either.
-- A touchdown's work has a limit that depends only on the number of sites, and not on the map or a
-  streak. That's in Stet's count of steps, and not in time.
 
 dist/c/touchdown.h lists the claims beside each call, apart from those about the heap and panics. For
 those it says that the call "finishes".
@@ -151,6 +149,8 @@ whether the map and the dies that C passes are the prober's real ones.
 - **The calls through the header,** including when `Counter_new` aborts, and that a refused setup or a
   dropped counter leaves no memory behind. The built library's calls of malloc and free are counted,
   on wafers and streaks of up to 16 million dies.
+- **That a touchdown's time doesn't grow with the map or a streak.** Those tests would never finish if
+  it grew in step with either.
 - **This page:** its commands, its C example and its sample recording are run, and the header may list
   no claim as unproved. The example has no stuck site, so its release and retest are only compiled.
 

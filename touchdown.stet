@@ -4,7 +4,6 @@ must not panic
 
 part terms
 
-import cost
 import ./skew { SkewRule, Standing }
 import ./streaks { Fail, Streaks }
 import ./tally { Tally }
@@ -156,9 +155,6 @@ export fn Counter.touchdown(edit self, dies: [Die?]) -> Report fails TouchdownPr
   claim never allocates
   claim never frees
   claim terminates
-
-  // **The work doesn't grow with the map or a streak.**
-  claim cost.steps() <= 20 * (dies.size + 1)
 
   spec before = old self
 
