@@ -1,7 +1,13 @@
 # Notes
 
 ## Open questions about the spec
-None.
+**Should ink be able to remove a die that has already been accepted?** The ticket for ink allows it "at
+any time during a wafer", and has an inked die in no count and needing no test. But an accepted die
+would then be neither counted nor awaiting retest, which rule 2 forbids, and the ticket doesn't name
+that rule. So for now, inking a die that's counted or awaits retest is refused. The cost is that a
+scratch has to be inked before the card reaches it. If it's inked later, its fails stay in the counts
+and the streaks, and a release has them wait for a retest. To allow it, rules 2 and 4 need an exception
+for ink, and a ticket has to say what inking a fail does to its site's streak.
 
 ## Rules that must always hold
 1. The bin counts add up to the number of dies accepted on this wafer, and so do the site counts. A
@@ -13,17 +19,22 @@ None.
    release takes it back.
 5. The skew flag is up exactly when some site's yield differs from the rest's by more than the
    configured gap, over at least the minimum sample.
-6. A new wafer starts from nothing, with no streaks and nothing waiting, and no call changes the setup.
+6. A new wafer starts from nothing, with no streaks, nothing waiting and no ink, and no call changes
+   the setup.
 7. A touchdown never allocates or frees memory, and never stops the control loop. Its time doesn't
-   grow with the map or a streak. Releasing and asking don't allocate or free memory either.
+   grow with the map or a streak. Releasing, inking and asking don't allocate or free memory either,
+   and inking's time doesn't grow with the map.
 8. A release takes back exactly that site's streak: never a passing die, an earlier fail or another
    site's die.
 9. A site is stuck exactly when the stuck limit is above 0 and its streak has reached it.
+10. No die is accepted while it's inked.
+11. Inking a die changes nothing about any other die.
+12. Ink lasts until the next wafer, and no longer.
 
 ## Other rules
 ### Dies
 - A die with an unknown bin isn't marked as counted, so it can be reported again.
-- If a die has several faults, `off_map` comes first, then `duplicate`, then `unknown_bin`.
+- If a die has several faults, `off_map` comes first, then `duplicate` or `inked`, then `unknown_bin`.
 - If two sites name one die in a touchdown, the lower site is taken first.
 - A touchdown without exactly one entry for each site fails whole, and changes nothing.
 
@@ -52,6 +63,15 @@ None.
   that was never tested. It waits until it's accepted, and can then be taken back again.
 - The waiting dies are listed by rising y, and then rising x.
 
+### Ink
+- A die on the map that hasn't been accepted on this wafer can be inked at any time, even if it has
+  been reported and refused. Inking it twice is the same as inking it once.
+- Inking a position that's off the map, a die that's counted or one that awaits retest is refused, says
+  which, and changes nothing.
+- An inked die is in no count but that of the inked dies. A site that reports it has it refused as
+  `inked`, whatever its bin, and that neither lengthens nor ends a streak.
+- Inking leaves the last touchdown's verdicts as they were.
+
 ### The setup
 - A setup needs a map of at least one position, 1 to 65,535 sites, a bin, a gap from 0 to 10,000, a
   minimum sample of at least 1 and a stuck limit of at least 0. A different map or probe card needs a
@@ -60,13 +80,17 @@ None.
   aborts too. A control loop that has to survive those can make the call inside `touchdown_TRY`.
 
 ### The replay
-- It exits with 0 whatever die or release it refused, and whatever it flagged, and with 2 if it's
+- It exits with 0 whatever die, release or ink it refused, and whatever it flagged, and with 2 if it's
   called wrongly. A damaged line stops it with 1, and that wafer gets no totals. It also exits with 1
   if the setup is refused, and at the first read or write that fails.
 - A recording doesn't mark its end. One that's cut off inside a line is refused, and so is one whose
   editor left off the last newline. One that's cut off between two lines reads as a shorter run.
-- A stuck limit or a released site that doesn't fit in 64 bits, with its sign, is a damaged line.
+- A stuck limit or a released site that doesn't fit in 64 bits, with its sign, is a damaged line. So
+  is an ink whose x or y doesn't fit in 32.
+- The message for an unknown line within a wafer names the four kinds of line that may stand there.
 - A touchdown prints its refusals, then each site that became or stopped being stuck, by rising site,
   then any change in the skew flag. A release isn't numbered. It prints one line, and then any change
   in the skew flag.
-- A wafer's totals list only the bins that have dies, and end with the waiting dies, if there are any.
+- An ink isn't numbered. It prints one line if it's refused, and otherwise nothing.
+- A wafer's totals give the number of inked dies straight after the accepted count, if there are any.
+  They list only the bins that have dies, and end with the waiting dies, if there are any.
