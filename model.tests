@@ -3,7 +3,7 @@
 
 import ./skew { SkewRule, Standing }
 import ./tally { Tally }
-import ./touchdown { Counter, Die, Grade, ReleaseProblem, Setup, Streak, Verdict }
+import ./touchdown { Counter, Die, Grade, InkProblem, ReleaseProblem, Setup, Streak, Verdict }
 import ./wafer_map { Coordinates, Layout }
 
 const site_count = 3
@@ -19,7 +19,7 @@ type Sample = Int where 1 <= it <= 3
 type Limit = Int where 0 <= it <= 3
 
 type Probe { x: X, y: Y, bin: Bin }
-type Step = touchdown([Probe?; site_count]) | release(Site)
+type Step = touchdown([Probe?; site_count]) | release(Site) | ink(X, Y)
 type Wafer = List<Step>
 type Entry { site: Int, die: Die }
 
@@ -29,11 +29,13 @@ type Model {
   stuck_limit: Int,
   log: List<Entry> = [],
   ever_accepted: Set<(i32, i32)> = Set(),
+  inked: Set<(i32, i32)> = Set(),
 }
 
 fn Model.record(edit self, site: Int, tested: Die?) -> Verdict {
   die = tested else return :idle
   if not @dies_on_map.has((die.x, die.y)) { return :off_map }
+  if @inked.has((die.x, die.y)) { return :inked }
   if @is_counted(die.x, die.y) { return :duplicate }
   if die.bin is not 0..=3 { return :unknown_bin }
 
@@ -70,6 +72,14 @@ fn Model.release(edit self, site: Int) -> Int {
   dies = @streak_dies(site)
   @log.retain(entry => not dies.has(entry.die))
   dies.size
+}
+
+fn Model.ink(edit self, x: i32, y: i32) {
+  if not @dies_on_map.has((x, y)) { fail InkProblem.off_map }
+  if @is_counted(x, y) { fail InkProblem.already_counted }
+  if @ever_accepted.has((x, y)) { fail InkProblem.awaiting_retest }
+
+  @inked.add((x, y))
 }
 
 fn Model.waiting(self) -> List<(i32, i32)> {
@@ -113,6 +123,7 @@ fn expect_same_counts(counter: Counter, model: Model) {
   expect counter.accepted() == model.log.size
   expect counter.waiting_count() == model.waiting().size
   expect list_waiting(counter) == model.waiting()
+  expect counter.inked_count() == model.inked.size
   for bin in 0..grades.size {
     expect counter.bin_counts()[bin] == model.log.count(entry => entry.die.bin == bin)
   }
@@ -144,6 +155,17 @@ fn release_both(edit counter: Counter, edit model: Model, site: Int) {
   expect counter.verdicts() == verdicts and counter.is_skewed() == model.is_skewed()
 }
 
+fn ink_both(edit counter: Counter, edit model: Model, x: i32, y: i32) {
+  model.ink(x, y) catch problem {
+    expect counter.ink(x, y) fails problem
+    return
+  }
+
+  verdicts = copy counter.verdicts()
+  counter.ink(x, y)
+  expect counter.verdicts() == verdicts and counter.is_skewed() == model.is_skewed()
+}
+
 test "a lot is counted as the log says" (
   holes: List<(X, Y)>,
   max_gap: Gap,
@@ -172,6 +194,7 @@ test "a lot is counted as the log says" (
           touch_both(edit counter, edit model, dies)
         }
         :release(site) => release_both(edit counter, edit model, site)
+        :ink(x, y) => ink_both(edit counter, edit model, x, y)
       }
 
       expect_same_counts(counter, model)
@@ -180,6 +203,7 @@ test "a lot is counted as the log says" (
     counter.next_wafer()
     model.log.clear()
     model.ever_accepted.clear()
+    model.inked.clear()
     expect_same_counts(counter, model)
   }
 }

@@ -38,6 +38,7 @@ spec fn Counter.position_after(self, dies: [Die?], x: i32, y: i32) -> Position {
 spec fn Counter.due_verdict(self, dies: [Die?], site: Int) -> Verdict {
   some(some(die)) = dies.get(site) else return :idle
   if @map.at(die.x, die.y) == :no_die { return :off_map }
+  if @map.at(die.x, die.y) == :inked { return :inked }
   if @position_after(dies[..site], die.x, die.y) == :counted { return :duplicate }
   if 0 <= die.bin < @bins.size { :accepted } else { :unknown_bin }
 }

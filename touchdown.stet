@@ -30,7 +30,7 @@ pub type SetupProblem = bad_layout | no_sites | no_bins | bad_skew_rule | bad_st
 pub data Die { x: i32, y: i32, bin: i32 }
 
 // What became of one site's die. Only `accepted` changes a count.
-pub type Verdict = idle | accepted | off_map | duplicate | unknown_bin
+pub type Verdict = idle | accepted | off_map | duplicate | unknown_bin | inked
 
 pub data Report {
   // How many of this touchdown's dies were refused. `Counter.verdicts` says which, and why.
@@ -47,6 +47,7 @@ pub data Streak { length: Size, is_stuck: Bool }
 
 pub type TouchdownProblem = wrong_site_count
 pub type ReleaseProblem = unknown_site | not_stuck
+pub type InkProblem = off_map | already_counted | awaiting_retest
 
 // The tables are allocated by `Counter.new`, and keep their sizes from then on.
 pub type Counter {
@@ -170,7 +171,7 @@ export fn Counter.touchdown(edit self, dies: [Die?]) -> Report fails TouchdownPr
   }
 
   claim if succeeds {
-    result.refused == @verdicts().count(verdict => verdict is :off_map | :duplicate | :unknown_bin)
+    result.refused == @verdicts().count(verdict => verdict is not :idle | :accepted)
   }
 
   // **The accepted dies are counted, and no others.**
@@ -209,11 +210,12 @@ export fn Counter.touchdown(edit self, dies: [Die?]) -> Report fails TouchdownPr
     }
   }
 
-  // **No good result is lost.** A die on the map that's reported in a known bin ends up counted.
+  // **No good result is lost.** A die on the map that's reported in a known bin ends up counted,
+  // unless it's inked.
   claim if succeeds {
     every tested in dies {
       if tested is some(die) and 0 <= die.bin < @grades.size {
-        before.map.at(die.x, die.y) == :no_die or @map.at(die.x, die.y) == :counted
+        before.map.at(die.x, die.y) is :no_die | :inked or @map.at(die.x, die.y) == :counted
       }
     }
   }
@@ -237,8 +239,7 @@ export fn Counter.touchdown(edit self, dies: [Die?]) -> Report fails TouchdownPr
   var refused = 0
   for site, tested in dies {
     invariant every done in 0..site { @last_verdicts[done] == before.due_verdict(dies, done) }
-    invariant refused
-      == @last_verdicts[..site].count(verdict => verdict is :off_map | :duplicate | :unknown_bin)
+    invariant refused == @last_verdicts[..site].count(verdict => verdict is not :idle | :accepted)
     invariant @total.dies()
       == before.total.dies() + @last_verdicts[..site].count(verdict => verdict == :accepted)
     invariant every bin in 0..@bins.size {
@@ -346,6 +347,26 @@ export fn Counter.release(edit self, site: Int) -> Size fails ReleaseProblem {
   streak.length
 }
 
+// Leaves a die out of this wafer's results, so that it's refused if a site reports it. Inking it
+// again does nothing. It's too late once the die has been accepted, since such a die has to stay
+// either counted or awaiting retest.
+export fn Counter.ink(edit self, x: i32, y: i32) fails InkProblem {
+  claim never allocates
+  claim never frees
+  claim terminates
+
+  // **The setup never changes.**
+  claim @has_setup_of(old self)
+
+  match @map.at(x, y) {
+    :no_die => fail :off_map
+    :counted => fail :already_counted
+    :waiting => fail :awaiting_retest
+    :uncounted => @map.mark_inked(x, y)
+    :inked => {}
+  }
+}
+
 // A verdict for each site, from this wafer's last touchdown that didn't fail.
 export fn Counter.verdicts(self) -> [Verdict] {
   claim result.size == @sites.size
@@ -426,6 +447,9 @@ export fn Counter.next_waiting(self, after: Coordinates?) -> Coordinates? {
   @map.next_waiting(after)
 }
 
+// How many of this wafer's dies are inked.
+export fn Counter.inked_count(self) -> Size { @map.inked_count }
+
 fn Counter.is_stuck(self, site: Size) -> Bool {
   proved require site < @sites.size
 
@@ -450,14 +474,15 @@ fn Counter.standing_of(self, site: Tally) -> Standing {
 }
 
 table Verdict.is_refusal(self) -> Bool {
-  :idle or :accepted                     => false
-  :off_map or :duplicate or :unknown_bin => true
+  :idle or :accepted                               => false
+  :off_map or :duplicate or :unknown_bin or :inked => true
 }
 
 fn Counter.judge(self, die: Die) -> Verdict {
   match @map.at(die.x, die.y) {
     :no_die => :off_map
     :counted => :duplicate
+    :inked => :inked
     :uncounted | :waiting => if 0 <= die.bin < @bins.size { :accepted } else { :unknown_bin }
   }
 }

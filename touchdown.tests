@@ -241,3 +241,72 @@ test "the next wafer has no streaks, and nothing waiting" {
   expect counter.streak(1) == Streak { length: 0, is_stuck: false }
   expect counter.release(1) fails :not_stuck
 }
+
+test "an inked die is refused whatever its bin, and the die beside it is counted" {
+  var counter = Counter.new(small_setup())
+  counter.ink(1, 0)
+
+  report = counter.touchdown([die(1, 0, each(i32(0), 1, 3, -1)), die(0, 1, 1)])
+  expect counter.verdicts() == [:inked, :accepted] and report.refused == 1
+  expect counter.accepted() == 1 and counter.inked_count() == 1
+  expect counter.bin_counts() == [0, 1, 0]
+  expect counter.site_counts() == [tally.empty, Tally { passed: 1, failed: 0 }]
+}
+
+test "inking a die twice is the same as inking it once" {
+  var counter = Counter.new(small_setup())
+  counter.ink(1, 0)
+  before = copy counter
+
+  counter.ink(1, 0)
+  expect counter == before and counter.inked_count() == 1
+}
+
+test "a die that was refused can be inked, and the last verdicts stay" {
+  var counter = Counter.new(small_setup())
+  _ = counter.touchdown([die(0, 0, 1), die(1, 0, 9)])
+  counter.ink(1, 0)
+  expect counter.verdicts() == [:accepted, :unknown_bin] and counter.inked_count() == 1
+}
+
+test "an ink that's refused says why, and changes nothing" {
+  var counter = Counter.new(Setup { ..small_setup(), stuck_limit: 1 })
+  _ = counter.touchdown([die(-1, 0, 0), die(0, 0, 1)])
+  _ = counter.touchdown([die(1, 0, 0), die(0, 1, 0)])
+  _ = counter.touchdown([die(0, -1, 1), none])
+  _ = counter.release(1)
+  before = copy counter
+
+  (x, y, problem) = each(
+    (1, 1, InkProblem.off_map),
+    (2, -1, InkProblem.off_map),
+    (i32.min_value(), i32.max_value(), InkProblem.off_map),
+    (0, 0, InkProblem.already_counted),
+    (1, 0, InkProblem.already_counted),
+    (0, 1, InkProblem.awaiting_retest),
+  )
+  expect counter.ink(i32(x), i32(y)) fails problem
+  expect counter == before
+}
+
+test "a streak runs on past an inked die, and its release leaves that die inked" {
+  var counter = counter_stuck_at(2)
+  counter.ink(1, 0)
+  _ = counter.touchdown([die(0, 0, 0), none])
+  expect not counter.touchdown([die(1, 0, each(i32(0), 1)), none]).is_any_stuck
+  expect counter.touchdown([die(2, 0, 0), none]).is_any_stuck
+
+  expect counter.ink(2, 0) fails :already_counted
+  expect counter.release(0) == 2 and counter.inked_count() == 1
+  _ = counter.touchdown([die(1, 0, 1), die(2, 0, 1)])
+  expect counter.verdicts() == [:inked, :accepted]
+}
+
+test "the next wafer has no ink" {
+  var counter = Counter.new(small_setup())
+  counter.ink(0, 0)
+
+  counter.next_wafer()
+  expect counter.inked_count() == 0 and counter == Counter.new(small_setup())
+  expect counter.touchdown([die(0, 0, 1), none]).refused == 0
+}

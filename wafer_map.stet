@@ -1,4 +1,4 @@
-// Knows where a wafer has dies, and which of them are counted or await retest.
+// Knows where a wafer has dies, and which of them are counted, await retest or are inked.
 
 must not panic
 
@@ -17,8 +17,8 @@ pub data Layout {
 pub data Coordinates { x: i32, y: i32 }
 
 // An `uncounted` die has never been accepted on this wafer. A `waiting` one was, and was taken
-// back.
-pub type Position = no_die | uncounted | counted | waiting
+// back. An `inked` one never was, and can't be.
+pub type Position = no_die | uncounted | counted | waiting | inked
 
 pub type WaferMap {
   min_x: i32,
@@ -27,9 +27,11 @@ pub type WaferMap {
   rows: i32,
   positions: List<Position>,
   pub readonly waiting_count: Size,
+  pub readonly inked_count: Size,
 }
   claim @columns > 0 and @rows > 0 and @positions.size == @columns * @rows
   claim @waiting_count == @waiting_dies()
+  claim @inked_count == @inked_dies()
   // The rectangle may run past the largest coordinates, but no die there can be reported.
   claim every index, position in @positions {
     if position is :counted | :waiting {
@@ -61,7 +63,7 @@ pub fn WaferMap.of(layout: Layout) -> WaferMap? {
   if columns <= 0 or rows <= 0 or has_die.size != Int(columns) * rows { return none }
 
   positions = has_die.map(byte => if byte == 0 { Position.no_die } else { Position.uncounted })
-  WaferMap { min_x, min_y, columns, rows, positions, waiting_count: 0 }
+  WaferMap { min_x, min_y, columns, rows, positions, waiting_count: 0, inked_count: 0 }
 }
 
 pub spec fn WaferMap.counted_dies(self) -> Int {
@@ -71,6 +73,8 @@ pub spec fn WaferMap.counted_dies(self) -> Int {
 pub spec fn WaferMap.waiting_dies(self) -> Int {
   @positions.count(position => position == :waiting)
 }
+
+pub spec fn WaferMap.inked_dies(self) -> Int { @positions.count(position => position == :inked) }
 
 pub spec fn WaferMap.size(self) -> Int { @positions.size }
 
@@ -110,6 +114,14 @@ pub fn WaferMap.mark_waiting(edit self, index: Size) {
   @waiting_count += 1
 }
 
+pub fn WaferMap.mark_inked(edit self, x: i32, y: i32) {
+  proved require @at(x, y) == :uncounted
+
+  index = @index_of(x, y) else never
+  @positions[index] = :inked
+  @inked_count += 1
+}
+
 pub fn WaferMap.clear_marks(edit self) {
   claim @counted_dies() == 0 and @waiting_dies() == 0
   claim every x: i32, y: i32 {
@@ -121,6 +133,7 @@ pub fn WaferMap.clear_marks(edit self) {
   }
 
   @waiting_count = 0
+  @inked_count = 0
 }
 
 pub fn WaferMap.next_waiting(self, after: Coordinates?) -> Coordinates? {

@@ -43,10 +43,18 @@ test "a die waits until it's counted again" {
   expect positions_that_are(map, :counted) == [(-1, 6), (0, 6)] and map.waiting_count == 0
 }
 
+test "inking a die marks that one alone" {
+  var map = notched_map()
+  map.mark_inked(-1, 6)
+  expect positions_that_are(map, :inked) == [(-1, 6)] and map.inked_count == 1
+  expect positions_that_are(map, :uncounted) == [(0, 5), (1, 5), (0, 6)]
+}
+
 test "clearing the marks keeps the wafer's shape" {
   var map = notched_map()
   map.mark_counted(-1, 6)
   map.take_back(0, 5)
+  map.mark_inked(1, 5)
   map.clear_marks()
   expect map == notched_map()
 }
