@@ -103,6 +103,13 @@ static touchdown_DieOrNone parse_die(const Recording *recording, char *word) {
   return (touchdown_DieOrNone){.is_some = true, .value = die};
 }
 
+// Reads "x,y".
+static touchdown_Coordinates parse_coordinates(const Recording *recording, char *word) {
+  char *x = strsep(&word, ","), *y = word;
+  if (!y) refuse(recording, "expected x,y");
+  return (touchdown_Coordinates){.x = parse_int32(recording, x), .y = parse_int32(recording, y)};
+}
+
 static void read_grades(Recording *recording) {
   need_line(recording, "bins");
   const char *letters = need_word(recording);
@@ -175,10 +182,16 @@ Step recording_next_step(Recording *recording) {
     return RELEASE;
   }
 
+  if (take_line(recording, "ink")) {
+    recording->ink = parse_coordinates(recording, need_word(recording));
+    need_end_of_line(recording);
+    return INK;
+  }
+
   if (!take_line(recording, "touchdown")) {
     // A line that's garbled mustn't pass for the end of the wafer.
     if (recording->keyword && strcmp(recording->keyword, "wafer") != 0) {
-      refuse(recording, "expected a 'touchdown' or 'wafer' line");
+      refuse(recording, "expected a 'touchdown', 'release', 'ink' or 'wafer' line");
     }
     return END_OF_WAFER;
   }

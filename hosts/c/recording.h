@@ -7,12 +7,13 @@
 
 #include "touchdown.h"
 
-typedef enum { END_OF_WAFER, TOUCHDOWN, RELEASE } Step;
+typedef enum { END_OF_WAFER, TOUCHDOWN, RELEASE, INK } Step;
 
 typedef struct {
   touchdown_Setup setup;
   touchdown_DieOrNone *dies;  // The last touchdown that was read, with an entry for each site.
   int64_t released_site;      // The site that the last release named, which may not exist.
+  touchdown_Coordinates ink;  // The position that the last ink named, which may be off the map.
 
   // The rest is the reader's own.
   const char *path;
@@ -32,7 +33,8 @@ Recording recording_open(const char *path);
 // Starts the next wafer, or returns false at the end of the recording.
 bool recording_next_wafer(Recording *recording);
 
-// Reads the wafer's next step: a touchdown into `dies`, or a release into `released_site`.
+// Reads the wafer's next step: a touchdown into `dies`, a release into `released_site`, or an ink
+// into `ink`.
 Step recording_next_step(Recording *recording);
 
 void recording_close(Recording *recording);

@@ -23,11 +23,18 @@ static const char *const refusals[] = {
     [touchdown_Verdict_off_map] = "off the map",
     [touchdown_Verdict_duplicate] = "already counted",
     [touchdown_Verdict_unknown_bin] = "unknown bin",
+    [touchdown_Verdict_inked] = "inked",
 };
 
 static const char *const release_problems[] = {
     [touchdown_ReleaseProblem_unknown_site] = "no such site",
     [touchdown_ReleaseProblem_not_stuck] = "not stuck",
+};
+
+static const char *const ink_problems[] = {
+    [touchdown_InkProblem_off_map] = "off the map",
+    [touchdown_InkProblem_already_counted] = "already counted",
+    [touchdown_InkProblem_awaiting_retest] = "awaiting retest",
 };
 
 static const char *const standings[] = {
@@ -94,6 +101,9 @@ static void print_flag(const touchdown_Counter *counter, bool is_skewed) {
 static void print_counts(const touchdown_Counter *counter) {
   print("  accepted: %" PRId64 "\n", touchdown_Counter_accepted(counter));
 
+  int64_t inked = touchdown_Counter_inked_count(counter);
+  if (inked > 0) print("  inked: %" PRId64 "\n", inked);
+
   touchdown_IntSlice bins = touchdown_Counter_bin_counts(counter);
   for (size_t bin = 0; bin < bins.size; bin++) {
     if (bins.data[bin] > 0) print("  bin %zu: %" PRId64 "\n", bin, bins.data[bin]);
@@ -150,6 +160,14 @@ static void release(touchdown_Counter *counter, int64_t site, Shown *shown) {
   print_flag(counter, shown->is_skewed);
 }
 
+static void ink(touchdown_Counter *counter, touchdown_Coordinates die) {
+  touchdown_NothingOrInkProblem result = touchdown_Counter_ink(counter, die.x, die.y);
+  if (result.kind == touchdown_NothingOrInkProblem_ok) return;
+
+  print("  ink: refused (%" PRId32 ", %" PRId32 "): %s\n", die.x, die.y,
+        ink_problems[result.failed]);
+}
+
 static void probe_wafer(touchdown_Counter *counter, Recording *recording) {
   touchdown_DieOrNoneSlice dies = {recording->dies, recording->setup.site_count};
   bool is_stuck[dies.size];
@@ -160,6 +178,7 @@ static void probe_wafer(touchdown_Counter *counter, Recording *recording) {
   for (Step next; (next = recording_next_step(recording)) != END_OF_WAFER;) {
     if (next == TOUCHDOWN) touch_down(counter, ++touchdowns, dies, &shown);
     if (next == RELEASE) release(counter, recording->released_site, &shown);
+    if (next == INK) ink(counter, recording->ink);
   }
 }
 

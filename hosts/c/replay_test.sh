@@ -370,14 +370,136 @@ touchdown $(seq -s ' ' -f '%.0f,-7,0' 0 65534)
 release 65534
 END
 
+# Replays the steps on standard input, on a map whose first position is empty, and expects this report.
+ink_start='sites 2\nbins FP\nskew 5000 2\nstuck 2\norigin -1 0\nrow .oooo\nrow ooooo\nwafer\n'
+check_inks() { { printf "$ink_start"; cat; } | check 0 "$1" ""; }
+
+# Two scratched dies fail, and site 0 is neither stuck nor low.
+check_inks "\
+wafer 1
+  touchdown 2: site 0: refused (1, 0) in bin 0: inked
+  touchdown 3: site 0: refused (2, 0) in bin 0: inked
+  accepted: 6
+  inked: 2
+  bin 1: 6
+  site 0: 2 passed, 0 failed, in line
+  site 1: 4 passed, 0 failed, in line" <<END
+ink 1,0
+ink 2,0
+touchdown 0,0,1 0,1,1
+touchdown 1,0,0 1,1,1
+touchdown 2,0,0 2,1,1
+touchdown 3,0,1 3,1,1
+END
+
+# Inks that miss, an ink made twice, and an inked die in a passing bin and in an unknown one.
+check_inks "\
+wafer 1
+  ink: refused (-1, 0): off the map
+  ink: refused (4, 1): off the map
+  touchdown 1: site 0: refused (-1, 1) in bin 1: inked
+  touchdown 1: site 1: refused (-1, 1) in bin 7: inked
+  touchdown 2: site 0: refused (-1, 0) in bin 1: off the map
+  accepted: 1
+  inked: 1
+  bin 1: 1
+  site 0: 0 passed, 0 failed, too few dies to judge
+  site 1: 1 passed, 0 failed, too few dies to judge" <<END
+ink -1,0
+ink 4,1
+ink -1,1
+ink -1,1
+touchdown -1,1,1 -1,1,7
+touchdown -1,0,1 0,0,1
+END
+
+# A die is inked ahead of the card. A streak runs on past it, and the release leaves it inked.
+check_inks "\
+wafer 1
+  touchdown 2: site 0: refused (1, 0) in bin 1: inked
+  touchdown 3: site 0 stuck
+  release: site 0: took back 2
+  touchdown 4: site 1: refused (1, 0) in bin 1: inked
+  accepted: 1
+  inked: 1
+  bin 1: 1
+  site 0: 1 passed, 0 failed, too few dies to judge
+  site 1: 0 passed, 0 failed, too few dies to judge
+  awaiting retest: (2, 0)" <<END
+touchdown 0,0,0 -
+ink 1,0
+touchdown 1,0,1 -
+touchdown 2,0,0 -
+release 0
+touchdown 0,0,1 1,0,1
+END
+
+# The next wafer has no ink.
+check_inks "\
+wafer 1
+  accepted: 0
+  inked: 2
+  site 0: 0 passed, 0 failed, too few dies to judge
+  site 1: 0 passed, 0 failed, too few dies to judge
+wafer 2
+  accepted: 2
+  bin 0: 1
+  bin 1: 1
+  site 0: 1 passed, 0 failed, too few dies to judge
+  site 1: 0 passed, 1 failed, too few dies to judge" <<END
+ink 0,0
+ink 3,1
+wafer
+touchdown 0,0,1 3,1,0
+END
+
+# It's too late to ink a die that has been accepted. It stays counted, or can still be retested.
+check_inks "\
+wafer 1
+  touchdown 2: site 0 stuck
+  ink: refused (0, 1): already counted
+  ink: refused (1, 0): already counted
+  release: site 0: took back 2
+  ink: refused (0, 0): awaiting retest
+  ink: refused (1, 0): awaiting retest
+  accepted: 2
+  bin 1: 2
+  site 0: 1 passed, 0 failed, too few dies to judge
+  site 1: 1 passed, 0 failed, too few dies to judge
+  awaiting retest: (1, 0)" <<END
+touchdown 0,0,0 0,1,1
+touchdown 1,0,0 -
+ink 0,1
+ink 1,0
+release 0
+ink 0,0
+ink 1,0
+touchdown 0,0,1 -
+END
+
+# An ink's coordinates are read in full, and one that's 65,536 away isn't taken for a die on the map.
+check_inks "\
+wafer 1
+  ink: refused (-2147483648, 2147483647): off the map
+  ink: refused (65536, 0): off the map
+  ink: refused (0, 65536): off the map
+  accepted: 0
+  site 0: 0 passed, 0 failed, too few dies to judge
+  site 1: 0 passed, 0 failed, too few dies to judge" <<END
+ink -2147483648,2147483647
+ink 65536,0
+ink 0,65536
+END
+
 # A damaged touchdown stops the replay, and its wafer gets no totals.
 bad_touchdown() { printf "${setup}wafer\n$1\n" | check 1 "wafer 1" "run:8: $2"; }
 bad_touchdown 'touchdown 0,0,1' "the line has too few words"
 bad_touchdown 'touchdown 9,9,1 - -' "the line has too many words"
 bad_touchdown 'touchdown 0,0 -' "expected x,y,bin or -"
 bad_touchdown 'touchdown 0,0,1 -\000 -' "the line has a zero byte"
-bad_touchdown 'touchdwn 0,0,1 -' "expected a 'touchdown' or 'wafer' line"
-bad_touchdown 'wafers' "expected a 'touchdown' or 'wafer' line"
+for unknown in 'touchdwn 0,0,1 -' wafers 'inks 0,0'; do
+  bad_touchdown "$unknown" "expected a 'touchdown', 'release', 'ink' or 'wafer' line"
+done
 for die in 4294967296,0,1 2147483648,0,1 0,-2147483649,1 0,0,4294967297 0x0,0,1 0,,1 0,0,1,1 \
   0,0,1x; do
   bad_touchdown "touchdown $die -" "expected a number from -2147483648 to 2147483647"
@@ -388,6 +510,16 @@ bad_touchdown 'release' "the line has too few words"
 bad_touchdown 'release 0 1' "the line has too many words"
 bad_touchdown 'release x' "$not_64_bits"
 bad_touchdown 'release 9223372036854775808' "$not_64_bits"
+
+# So does a damaged ink, even one that would have been refused.
+bad_touchdown 'ink' "the line has too few words"
+bad_touchdown 'ink 1,0 2,0' "the line has too many words"
+bad_touchdown 'ink 9,9 2,0' "the line has too many words"
+bad_touchdown 'ink 1' "expected x,y"
+bad_touchdown 'ink -' "expected x,y"
+for position in 1,0,0 2147483648,0 0,-2147483649 1, ,0; do
+  bad_touchdown "ink $position" "expected a number from -2147483648 to 2147483647"
+done
 
 # The wafers before the damage keep their totals. Blank lines and comments count as lines.
 printf "$setup$stuck_wafer\n# Next\nwafer\ntouchdown 0,0\n" | check 1 "\
@@ -425,11 +557,15 @@ release 10
 release 1
 >  release: site 1: took back 1
 >  release: skew flag down
+ink 1,11
+ink 1,10
+>  ink: refused (1, 10): off the map
 touchdown - 0,11,12
 >  touchdown 3: site 1 stuck
 >  touchdown 3: skew flag up, site 0 high, site 1 low
 wafer
 >  accepted: 2
+>  inked: 1
 >  bin 1: 1
 >  bin 12: 1
 >  site 0: 1 passed, 0 failed, high
@@ -495,6 +631,7 @@ bad_setup 's/oo\./oo. o/' "run:6: the line has too many words"
 bad_setup 's/oo\./oox/' "run:6: expected o or . for each position"
 bad_setup 's/row oo\./touchdown - -/' "run:6: expected a 'wafer' line"
 bad_setup 's/row oo\./release 0/' "run:6: expected a 'wafer' line"
+bad_setup 's/row oo\./ink 0,0/' "run:6: expected a 'wafer' line"
 check 1 "" "run:0: expected a 'sites' line" </dev/null
 
 # It takes exactly one argument.
