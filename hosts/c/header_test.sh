@@ -20,7 +20,7 @@ awk '
     keeps_setup = 0
   }
   END {
-    if (editors < 3) problems = problems "the calls that edit a counter were not found\n"
+    if (editors < 4) problems = problems "the calls that edit a counter were not found\n"
     printf "%s", problems
     exit problems != ""
   }

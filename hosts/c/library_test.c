@@ -32,6 +32,11 @@
 #error "a release, or asking about one, has to return without a panic or any use of the heap"
 #endif
 
+#if !defined touchdown_stet_finishes_Counter_ink || \
+    !defined touchdown_stet_finishes_Counter_inked_count
+#error "an ink, or asking about one, has to return without a panic or any use of the heap"
+#endif
+
 #define EXPECT(condition) expect(condition, #condition, __LINE__)
 
 static void expect(bool holds, const char *condition, int line) {
@@ -184,6 +189,41 @@ static void test_a_release_and_a_retest_leave_the_heap_alone(void) {
   next = touchdown_Counter_next_waiting(&counter, next);
   EXPECT(next.is_some && next.value.x == -1 && next.value.y == 0);
   EXPECT(!touchdown_Counter_next_waiting(&counter, next).is_some);
+
+  EXPECT(heap_calls == calls_after_setup);
+  touchdown_drop_Counter(&counter);
+}
+
+static bool is_ink_refused(touchdown_Counter *counter, int32_t x, int32_t y,
+                           touchdown_InkProblem problem) {
+  touchdown_NothingOrInkProblem result = touchdown_Counter_ink(counter, x, y);
+  return result.kind == touchdown_NothingOrInkProblem_failed && result.failed == problem;
+}
+
+static void ink(touchdown_Counter *counter, int32_t x, int32_t y) {
+  EXPECT(touchdown_Counter_ink(counter, x, y).kind == touchdown_NothingOrInkProblem_ok);
+}
+
+static void test_inking_leaves_the_heap_alone(void) {
+  touchdown_Setup setup = small_setup();
+  setup.stuck_limit = 1;
+  touchdown_Counter counter = new_counter(setup);
+  long calls_after_setup = heap_calls;
+
+  ink(&counter, 1, 0);
+  ink(&counter, 1, 0);
+  EXPECT(touch(&counter, die(1, 0, PASS_BIN), die(0, 1, FAIL_BIN)).refused == 1);
+  EXPECT(verdicts_are(&counter, touchdown_Verdict_inked, touchdown_Verdict_accepted));
+
+  EXPECT(is_ink_refused(&counter, INT32_MIN, INT32_MAX, touchdown_InkProblem_off_map));
+  EXPECT(is_ink_refused(&counter, 0, 1, touchdown_InkProblem_already_counted));
+  EXPECT(release(&counter, 1) == 1);
+  EXPECT(is_ink_refused(&counter, 0, 1, touchdown_InkProblem_awaiting_retest));
+  EXPECT(touchdown_Counter_inked_count(&counter) == 1);
+
+  touchdown_Counter_next_wafer(&counter);
+  EXPECT(touchdown_Counter_inked_count(&counter) == 0);
+  EXPECT(touch(&counter, die(1, 0, PASS_BIN), no_die).refused == 0);
 
   EXPECT(heap_calls == calls_after_setup);
   touchdown_drop_Counter(&counter);
@@ -382,9 +422,29 @@ static void test_a_huge_wafer_is_taken_back(uint16_t site_count) {
   free(dies);
 }
 
+// Inks each of 16.8 million dies, and then reports it. It would never finish if an ink, or asking how
+// many there are, read the whole map.
+static void test_a_huge_wafer_is_inked(void) {
+  touchdown_Counter counter = new_huge_counter(2, 1);
+  long calls_after_setup = heap_calls;
+
+  for (int32_t next = 0; next < DIE_COUNT; next++) {
+    int32_t x = next % SIDE, y = next / SIDE;
+    ink(&counter, x, y);
+    EXPECT(touchdown_Counter_inked_count(&counter) == next + 1);
+    EXPECT(!touch(&counter, die(x, y, FAIL_BIN), die(x, y, PASS_BIN)).is_any_stuck);
+    EXPECT(verdicts_are(&counter, touchdown_Verdict_inked, touchdown_Verdict_inked));
+  }
+  EXPECT(touchdown_Counter_accepted(&counter) == 0);
+  EXPECT(heap_calls == calls_after_setup);
+
+  touchdown_drop_Counter(&counter);
+}
+
 int main(void) {
   test_every_outcome_leaves_the_heap_alone();
   test_a_release_and_a_retest_leave_the_heap_alone();
+  test_inking_leaves_the_heap_alone();
   test_a_setup_that_leaves_out_the_stuck_limit_is_never_stuck();
   test_the_counter_keeps_its_own_setup();
   test_x_and_y_are_kept_apart();
@@ -395,5 +455,6 @@ int main(void) {
   test_a_huge_wafer(UINT16_MAX);
   test_a_huge_wafer_is_taken_back(1);
   test_a_huge_wafer_is_taken_back(UINT16_MAX);
+  test_a_huge_wafer_is_inked();
   EXPECT(live_blocks == 0);
 }
