@@ -15,6 +15,11 @@ spec fn Counter.has_setup_of(self, other: Counter) -> Bool {
     }
 }
 
+spec fn Counter.has_ink_of(self, other: Counter) -> Bool {
+  @inked_count() == other.inked_count()
+    and every x: i32, y: i32 { (@map.at(x, y) == :inked) == (other.map.at(x, y) == :inked) }
+}
+
 // Whether all that C can ask for shows a wafer that hasn't been touched.
 spec fn Counter.is_blank(self) -> Bool {
   @accepted() == 0
@@ -23,6 +28,7 @@ spec fn Counter.is_blank(self) -> Bool {
     and @site_counts().all(site => site == Tally { passed: 0, failed: 0 })
     and @verdicts().all(verdict => verdict == :idle)
     and @waiting_count() == 0
+    and @inked_count() == 0
     and every site in 0..@sites.size { @streaks.of(site).size == 0 }
 }
 

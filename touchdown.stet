@@ -225,6 +225,17 @@ export fn Counter.touchdown(edit self, dies: [Die?]) -> Report fails TouchdownPr
     @map.at(x, y) == before.map.at(x, y) or @map.at(x, y) == :counted
   }
 
+  // **No die is accepted while it's inked,** and a touchdown neither adds ink nor removes it.
+  claim if succeeds {
+    every site, tested in dies {
+      if tested is some(die) {
+        (@verdicts()[site] == :inked) == (before.map.at(die.x, die.y) == :inked)
+      }
+    }
+  }
+
+  claim @has_ink_of(old self)
+
   claim if succeeds {
     every site in 0..dies.size { before.is_due_streak(dies, site, @streaks.of(site)) }
   }
@@ -315,6 +326,9 @@ export fn Counter.release(edit self, site: Int) -> Size fails ReleaseProblem {
       or (before.map.at(x, y) == :counted and @map.at(x, y) == :waiting)
   }
 
+  // **Ink lasts** through a release.
+  claim @has_ink_of(old self)
+
   streak = @streak(site) else fail :unknown_site
   if not streak.is_stuck { fail :not_stuck }
 
@@ -355,8 +369,31 @@ export fn Counter.ink(edit self, x: i32, y: i32) fails InkProblem {
   claim never frees
   claim terminates
 
+  spec before = old self
+  spec position = before.map.at(x, y)
+
+  claim succeeds == (position is :uncounted | :inked)
+  claim (fails :off_map) == (position == :no_die)
+  claim (fails :already_counted) == (position == :counted)
+  claim if fails or position == :inked { identical(self, before) }
+
   // **The setup never changes.**
   claim @has_setup_of(old self)
+
+  claim if succeeds {
+    @map.at(x, y) == :inked and @inked_count() == before.inked_count() + Int(position != :inked)
+  }
+
+  // **Nothing changes about any other die,** nor any count, streak or verdict.
+  claim every other_x: i32, other_y: i32 {
+    (other_x == x and other_y == y) or @map.at(other_x, other_y) == before.map.at(other_x, other_y)
+  }
+
+  claim identical(self, Counter { ..before, map: @map })
+
+  // **No die is forgotten.** One that has been accepted stays counted, or goes on waiting.
+  claim if position is :counted | :waiting { @map.at(x, y) == position }
+  claim @accepted() == before.accepted() and @waiting_count() == before.waiting_count()
 
   match @map.at(x, y) {
     :no_die => fail :off_map
@@ -448,7 +485,11 @@ export fn Counter.next_waiting(self, after: Coordinates?) -> Coordinates? {
 }
 
 // How many of this wafer's dies are inked.
-export fn Counter.inked_count(self) -> Size { @map.inked_count }
+export fn Counter.inked_count(self) -> Size {
+  claim result == @map.inked_dies()
+
+  @map.inked_count
+}
 
 fn Counter.is_stuck(self, site: Size) -> Bool {
   proved require site < @sites.size

@@ -117,13 +117,19 @@ pub fn WaferMap.mark_waiting(edit self, index: Size) {
 pub fn WaferMap.mark_inked(edit self, x: i32, y: i32) {
   proved require @at(x, y) == :uncounted
 
+  claim @counted_dies() == (old self).counted_dies()
+  claim every other_x: i32, other_y: i32 {
+    @at(other_x, other_y)
+      == if other_x == x and other_y == y { :inked } else { (old self).at(other_x, other_y) }
+  }
+
   index = @index_of(x, y) else never
   @positions[index] = :inked
   @inked_count += 1
 }
 
 pub fn WaferMap.clear_marks(edit self) {
-  claim @counted_dies() == 0 and @waiting_dies() == 0
+  claim @counted_dies() == 0 and @waiting_dies() == 0 and @inked_dies() == 0
   claim every x: i32, y: i32 {
     @at(x, y) == if (old self).at(x, y) == :no_die { :no_die } else { :uncounted }
   }
