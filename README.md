@@ -3,7 +3,8 @@
 A library that a prober's control loop, in C, calls after each touchdown. It counts a wafer's dies by
 bin and by site, refuses a die that's off the map or already counted, and raises a flag when one
 site's yield is too far from the others'. It also says at once when a site has failed too many dies in
-a row, and can take those dies back for a retest.
+a row, and can take those dies back for a retest. A die that inspection has rejected can be inked out of
+the wafer's results, as long as it hasn't been accepted yet.
 
 ## Try it
 This builds the library and a small control loop, and replays two wafers. A needle sticks on the second.
@@ -45,6 +46,9 @@ int main(void) {
   touchdown_CounterOrSetupProblem made = touchdown_Counter_new(&setup);
   if (made.kind != touchdown_CounterOrSetupProblem_ok) return 1;
   touchdown_Counter *counter = &made.ok;
+
+  // Inspection found a scratch on (-1, 1), so it's refused if a site reports it on this wafer.
+  if (touchdown_Counter_ink(counter, -1, 1).kind != touchdown_NothingOrInkProblem_ok) return 1;
 
   // After each touchdown, pass an entry for every site. An idle site's is {.is_some = false}.
   touchdown_DieOrNone dies[] = {
@@ -93,10 +97,11 @@ in a newline, even the last, so that one which was cut off can't pass for a whol
 | `skew 1500 30` | The widest allowed gap, in hundredths of a percentage point, and the minimum sample |
 | `stuck 8` | How many fails in a row make a site stuck. With 0, or without this line, none ever is |
 | `origin -1 0` | The x and y of the first row's first position |
-| `row .o.` | One line for each row of the map, with y rising. `o` is a die |
+| `row .oo` | One line for each row of the map, with y rising. `o` is a die |
 | `wafer` | Starts a wafer, whose touchdowns follow. There may be several wafers |
 | `touchdown 0,0,1 -` | `x,y,bin` for each site, or `-` if it tested nothing |
 | `release 1` | Takes back a stuck site's streak. It may stand anywhere among a wafer's touchdowns |
+| `ink 1,0` | Inks the die at `x,y`, unless it's counted or awaits retest. It may stand anywhere among them too |
 
 ## What's proved
 - A setup is refused exactly when it breaks a limit in NOTES.md, and the problem that it's given is
@@ -106,9 +111,9 @@ in a newline, even the last, so that one which was cut off can't pass for a whol
 - The bin counts add up to the number of dies accepted on this wafer, and so do the site counts.
 - No die is counted twice on a wafer, even if two sites name it at once. Once a die has been accepted,
   it's either counted or awaiting retest until the next wafer. Only a release makes it wait.
-- In a touchdown that doesn't fail, a die that's off the map, already counted or in an unknown bin
-  changes no count, and its verdict says which. Any other die, including one that awaits retest, adds
-  one to its own bin, and to its own site's passes or fails.
+- In a touchdown that doesn't fail, a die that's off the map, already counted, inked or in an unknown
+  bin changes no count, and its verdict says which. Any other die, including one that awaits retest,
+  adds one to its own bin, and to its own site's passes or fails.
 - An accepted fail joins its site's streak, and an accepted pass ends that streak. A touchdown changes
   the streaks in no other way.
 - A site is stuck exactly when the limit is above 0 and its streak has reached it. A touchdown's result
@@ -119,15 +124,21 @@ in a newline, even the last, so that one which was cut off can't pass for a whol
   awaits retest, and leaves the accepted count, its own bin and that site's fails. No other die, count
   or streak changes, and nor do the verdicts.
 - The number of waiting dies is right, and the list of them has each one, in order, and no other die.
+- An ink is refused exactly when the position is off the map, or its die is counted or awaits retest.
+  It then says which, and changes nothing. Inking a die again changes nothing either.
+- Any other ink marks that die, and adds one to the number of inked dies. No other die, count or streak
+  changes, and nor do the verdicts.
+- No die is accepted while it's inked: its verdict is `inked`, whatever its bin. A touchdown or a
+  release neither adds ink nor removes it, and the number of inked dies is right.
 - The flag is up exactly when a site's yield differs from that of the others pooled by more than the
   gap, and both have the minimum sample. Nothing is rounded. Only accepted dies count toward a yield,
   so a site that reports nothing, or only dies that are refused, never raises the flag.
-- A new counter, and each new wafer, starts from nothing: no counts, no flag, no verdicts, no streaks
-  and nothing waiting.
-- The setup never changes. A touchdown, a release and a new wafer all keep the map, the sites, the
-  grades, the skew rule and the stuck limit.
-- A touchdown or a release never allocates, frees or panics, and it always returns. Starting a new
-  wafer doesn't use the heap either.
+- A new counter, and each new wafer, starts from nothing: no counts, no flag, no verdicts, no streaks,
+  nothing waiting and no ink.
+- The setup never changes. A touchdown, a release, an ink and a new wafer all keep the map, the sites,
+  the grades, the skew rule and the stuck limit.
+- A touchdown, a release or an ink never allocates, frees or panics, and it always returns. Starting a
+  new wafer doesn't use the heap either.
 
 dist/c/touchdown.h lists the claims beside each call, apart from those about the heap and panics. For
 those it says that the call "finishes".
@@ -149,8 +160,8 @@ whether the map and the dies that C passes are the prober's real ones.
 - **The calls through the header,** including when `Counter_new` aborts, and that a refused setup or a
   dropped counter leaves no memory behind. The built library's calls of malloc and free are counted,
   on wafers and streaks of up to 16 million dies.
-- **That a touchdown's time doesn't grow with the map or a streak.** Those tests would never finish if
-  it grew in step with either.
+- **That a touchdown's time doesn't grow with the map or a streak, nor an ink's with the map.** Those
+  tests would never finish if it grew in step with them.
 - **This page:** its commands, its C example and its sample recording are run, and the header may list
   no claim as unproved. The example has no stuck site, so its release and retest are only compiled.
 

@@ -32,14 +32,15 @@ output=$(./example)
 [ "$output" = "site 1 was off the map" ] ||
   fail "the C example should find site 1 off the map" "$output"
 
-# The sample lines under "Recordings" make a recording, whose one die is on its map and passes.
+# The sample lines under "Recordings" make a recording, in which one die passes and one is inked.
 sed -n '/^## Recordings/,/^## /s/^| `\([^`]*\)` |.*/\1/p' README.md >sample.txt
 report=$(dist/replay sample.txt)
 [ "$report" = "\
 wafer 1
   release: site 1: refused: not stuck
   accepted: 1
+  inked: 1
   bin 1: 1
   site 0: 1 passed, 0 failed, too few dies to judge
   site 1: 0 passed, 0 failed, too few dies to judge" ] ||
-  fail "the sample should count a die" "$report"
+  fail "the sample should count a die and ink another" "$report"
