@@ -104,43 +104,60 @@ in a newline, even the last, so that one which was cut off can't pass for a whol
 | `ink 1,0` | Inks the die at `x,y`, unless it's counted or awaits retest. It may stand anywhere among them too |
 
 ## What's proved
-- A setup is refused exactly when it breaks a limit in NOTES.md, and the problem that it's given is
-  one that it has.
-- A touchdown fails exactly when it doesn't have one entry for each site. It then changes nothing, so
-  none of its dies is counted, and the verdicts are still those of the one before.
-- The bin counts add up to the number of dies accepted on this wafer, and so do the site counts.
-- No die is counted twice on a wafer, even if two sites name it at once. Once a die has been accepted,
-  it's either counted or awaiting retest until the next wafer. Only a release makes it wait.
-- In a touchdown that doesn't fail, a die that's off the map, already counted, inked or in an unknown
-  bin changes no count, and its verdict says which. Any other die, including one that awaits retest,
-  adds one to its own bin, and to its own site's passes or fails.
-- An accepted fail joins its site's streak, and an accepted pass ends that streak. A touchdown changes
-  the streaks in no other way.
-- A site is stuck exactly when the limit is above 0 and its streak has reached it. A touchdown's result
-  says whether any site is.
+**Counts**
+- The bin counts add up to the number of dies accepted on this wafer, less those that a release took
+  back. So do the site counts.
+- No die is counted twice on a wafer, even if two sites name it at once.
+- Once a die has been accepted, it's either counted or awaiting retest until the next wafer. Only a
+  release makes it wait.
+
+**Touchdowns**
+- A touchdown fails exactly when it doesn't have one entry for each site. It then changes nothing.
+- Otherwise each site gets a *verdict*, which says what became of its die. A die that's off the map,
+  already counted, inked or in an unknown bin changes no count, and its verdict says which.
+- Any other die is accepted, including one that awaits retest. It adds one to its own bin, and to its
+  own site's passes or fails.
+
+**The skew flag**
+- The flag is up exactly when some site's yield differs from the rest's by more than the allowed gap,
+  and both that site and the rest have the minimum sample. The rest is all the other sites' dies
+  together, and nothing is rounded.
+- Only counted dies go into a yield. So a site that reports nothing, or only dies that are refused,
+  never raises the flag.
+
+**Stuck sites**
+- A site's *streak* is its current run of fails. An accepted fail joins it, and an accepted pass ends
+  it. A touchdown changes it in no other way.
+- A site is stuck exactly when the stuck limit is above 0 and its streak has reached it. A touchdown's
+  result says whether any site is.
 - A release is refused exactly when the site is unknown or isn't stuck. It then says which, and changes
   nothing.
-- Any other release takes back exactly that site's streak, and says how many dies that was. Each
-  awaits retest, and leaves the accepted count, its own bin and that site's fails. No other die, count
-  or streak changes, and nor do the verdicts.
-- The number of waiting dies is right, and the list of them has each one, in order, and no other die.
-- An ink is refused exactly when the position is off the map, or its die is counted or awaits retest.
-  It then says which, and changes nothing. Inking a die again changes nothing either.
-- Any other ink marks that die, and adds one to the number of inked dies. No other die, count or streak
+- Any other release takes back exactly that site's streak, and says how many dies that was. Each leaves
+  the accepted count, its bin and that site's fails, and awaits retest. No other die, count or streak
   changes, and nor do the verdicts.
-- No die is accepted while it's inked: its verdict is `inked`, whatever its bin. A touchdown or a
-  release neither adds ink nor removes it, and the number of inked dies is right.
-- The flag is up exactly when a site's yield differs from that of the others pooled by more than the
-  gap, and both have the minimum sample. Nothing is rounded. Only accepted dies count toward a yield,
-  so a site that reports nothing, or only dies that are refused, never raises the flag.
-- A new counter, and each new wafer, starts from nothing: no counts, no flag, no verdicts, no streaks,
-  nothing waiting and no ink.
-- The setup never changes. A touchdown, a release, an ink and a new wafer all keep the map, the sites,
-  the grades, the skew rule and the stuck limit.
-- A touchdown, a release or an ink never allocates, frees or panics, and it always returns. Starting a
-  new wafer doesn't use the heap either.
+- The number of waiting dies is right. The list of them has each one, by rising y and then x, and no
+  other die.
 
-dist/c/touchdown.h lists the claims beside each call, apart from those about the heap and panics. For
+**Ink**
+- Inking is refused exactly when the position is off the map, or its die is counted or awaits retest.
+  It then says which, and changes nothing.
+- Otherwise the die is inked, and inking it again changes nothing. No other die changes, and nor do the
+  bin counts, the site counts, the streaks or the verdicts.
+- No die is accepted while it's inked: its verdict is `inked`, whatever its bin.
+- A touchdown or a release neither adds ink nor removes it, and the number of inked dies is right.
+
+**The setup, and new wafers**
+- A setup is refused exactly when it breaks a limit under "The setup" in NOTES.md. The refusal names a
+  limit that it broke.
+- No call changes a counter's map, sites, grades, skew rule or stuck limit.
+- A new counter, and each new wafer, starts from nothing: no counts, no flag, no streaks, nothing
+  waiting, no ink, and every verdict `idle`.
+
+**Memory and crashes**
+- A touchdown, a release or an ink never allocates or frees memory, never aborts, and always returns.
+  Starting a new wafer doesn't allocate or free either.
+
+dist/c/touchdown.h lists the claims beside each call, apart from those about memory and crashes. For
 those it says that the call "finishes".
 
 The proofs are about the Stet source, and stop at the header. They hold while C passes true sizes and
