@@ -34,3 +34,43 @@ Each of these does what NOTES.md says, but could hurt a user. The examples follo
    beside 29 passes at site 1 raise no flag either.
 4. **A recording that's cut between two lines looks whole.** The first 30 lines of
    recordings/stuck_needle.txt give totals for 23 dies, and exit with 0.
+
+## 2027-01-07, at dbf4cb7
+**No bug found.** This review looked where the one above didn't. That one's four points still stand.
+
+### What was tried
+- From C, every step from every state of a wafer with three dies, a hole and two sites, at stuck limits
+  of 0 to 3. That's 33,535 states and 5.9 million steps, and every call's answer matched a plain model.
+- The skew flag after each touchdown of a wafer of 144 million dies, with the yields hovering at the
+  gap. It was always right, even once the products no longer fit in 64 bits.
+- 2,000 old-style recordings, which gave the same reports as the builds from before ink and before
+  streaks. Another 1,000 gave the same with each wafer replayed alone, and with tabs, CR LF and comments
+  that look like steps.
+- README.md's example as C99 and as C++, linked statically, inside a shared object, with link-time
+  optimization and under valgrind. Also `touchdown_TRY`, with a bad grade and each allocation failing.
+- A recording from a slow pipe, and one that's replaced or emptied while it's read. A byte order mark,
+  a comment after a step, zero bytes at the end, and maps of 2,147,483,648 rows or columns are each
+  refused with 1.
+
+### For the owner to decide
+None of these breaks a rule, but each could hurt a user.
+
+1. **Dies that really are bad can be taken back forever.** With the lines in the review above, replay
+   `touchdown 0,0,0 -`, `touchdown 1,0,0 -`, `release 0`, `touchdown - 0,0,0`, `touchdown - 1,0,0` and
+   `release 1`. Both dies have failed at both sites, but the totals say `accepted: 0`, and both await
+   retest again. README.md's example releases every stuck site, so a loop that copies it and retests until
+   nothing waits would never finish such a wafer. One that gives up leaves those fails out of the yield.
+2. **NOTES.md's advice to make the counter inside `touchdown_TRY` can lead to a crash.** In README.md's
+   example, wrap only `Counter_new`, and pass a heap. `drop_Counter` then aborts with `free(): invalid
+   pointer`. touchdown_rt.h says that later calls need the same heap, and that works, but neither NOTES.md
+   nor README.md mentions it. With NULL for the heap nothing crashes, but running out of memory leaks
+   the tables that were already made.
+3. **The replay doesn't say when the skew moves to another site.** With `sites 3`, `bins FP`,
+   `skew 4000 1`, `origin 0 0` and `row oooooooo`, replay `touchdown 0,0,0 1,0,1 2,0,1`,
+   `touchdown - 3,0,0 4,0,1` and `touchdown 5,0,1 6,0,0 7,0,1`. The only warning is `site 0 low, site 1
+   high, site 2 high`. By the end site 0 is in line and site 1 is low, which only the totals show. A
+   control loop that acts only when the flag changes would miss the second needle too.
+4. **On a large map, the system hands over most of the counter's memory during touchdowns.** With a
+   million positions, 1 of the 17 bytes for each was resident after `Counter_new`. The rest came by 3,908
+   page faults in the first wafer's touchdowns. There's no call to the heap, as promised. But a loop with
+   hard deadlines, or little memory, would have to lock its memory, and README.md doesn't say so.
