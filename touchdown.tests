@@ -231,6 +231,17 @@ test "a die waits until a retest is accepted, and can then be taken back again" 
   expect counter.bin_counts() == [0, 0, 0] and counter.waiting_count() == 1
 }
 
+test "dies that fail again on retest stay counted" {
+  var counter = counter_stuck_at(2)
+  for x in [i32(0), 1] { _ = counter.touchdown([die(x, 0, 0), none]) }
+  expect counter.release(0) == 2
+
+  for x in [i32(0), 1] { _ = counter.touchdown([none, die(x, 0, 0)]) }
+  expect counter.release(1) fails :not_stuck
+  expect counter.accepted() == 2 and counter.waiting_count() == 0
+  expect counter.site_counts() == [tally.empty, Tally { passed: 0, failed: 2 }]
+}
+
 test "the next wafer has no streaks, and nothing waiting" {
   var counter = counter_stuck_at(1)
   _ = step(edit counter, [0, 0])

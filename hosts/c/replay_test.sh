@@ -371,11 +371,11 @@ release 65534
 END
 
 # Replays the steps on standard input, on a map whose first position is empty, and expects this report.
-ink_start='sites 2\nbins FP\nskew 5000 2\nstuck 2\norigin -1 0\nrow .oooo\nrow ooooo\nwafer\n'
-check_inks() { { printf "$ink_start"; cat; } | check 0 "$1" ""; }
+notched_start='sites 2\nbins FP\nskew 5000 2\nstuck 2\norigin -1 0\nrow .oooo\nrow ooooo\nwafer\n'
+check_notched() { { printf "$notched_start"; cat; } | check 0 "$1" ""; }
 
 # Two scratched dies fail, and site 0 is neither stuck nor low.
-check_inks "\
+check_notched "\
 wafer 1
   touchdown 2: site 0: refused (1, 0) in bin 0: inked
   touchdown 3: site 0: refused (2, 0) in bin 0: inked
@@ -393,7 +393,7 @@ touchdown 3,0,1 3,1,1
 END
 
 # Inks that miss, an ink made twice, and an inked die in a passing bin and in an unknown one.
-check_inks "\
+check_notched "\
 wafer 1
   ink: refused (-1, 0): off the map
   ink: refused (4, 1): off the map
@@ -414,7 +414,7 @@ touchdown -1,0,1 0,0,1
 END
 
 # A die is inked ahead of the card. A streak runs on past it, and the release leaves it inked.
-check_inks "\
+check_notched "\
 wafer 1
   touchdown 2: site 0: refused (1, 0) in bin 1: inked
   touchdown 3: site 0 stuck
@@ -435,7 +435,7 @@ touchdown 0,0,1 1,0,1
 END
 
 # The next wafer has no ink.
-check_inks "\
+check_notched "\
 wafer 1
   accepted: 0
   inked: 2
@@ -454,7 +454,7 @@ touchdown 0,0,1 3,1,0
 END
 
 # It's too late to ink a die that has been accepted. It stays counted, or can still be retested.
-check_inks "\
+check_notched "\
 wafer 1
   touchdown 2: site 0 stuck
   ink: refused (0, 1): already counted
@@ -478,7 +478,7 @@ touchdown 0,0,1 -
 END
 
 # An ink's coordinates are read in full, and one that's 65,536 away isn't taken for a die on the map.
-check_inks "\
+check_notched "\
 wafer 1
   ink: refused (-2147483648, 2147483647): off the map
   ink: refused (65536, 0): off the map
@@ -489,6 +489,62 @@ wafer 1
 ink -2147483648,2147483647
 ink 65536,0
 ink 0,65536
+END
+
+# Two dies fail again on retest, and those fails stand.
+check_notched "\
+wafer 1
+  touchdown 2: site 0 stuck
+  release: site 0: took back 2
+  release: site 1: refused: not stuck
+  accepted: 2
+  bin 0: 2
+  site 0: 0 passed, 0 failed, too few dies to judge
+  site 1: 0 passed, 2 failed, too few dies to judge" <<END
+touchdown 0,0,0 -
+touchdown 1,0,0 -
+release 0
+touchdown - 0,0,0
+touchdown - 1,0,0
+release 1
+END
+
+# A streak runs on past a fail on retest, and its release leaves that fail counted. A pass on retest
+# ends a streak. On the next wafer the same dies can be taken back.
+check_notched "\
+wafer 1
+  touchdown 2: site 0 stuck
+  release: site 0: took back 2
+  touchdown 5: site 0 stuck
+  release: site 0: took back 2
+  touchdown 8: site 1: refused (0, 0) in bin 1: already counted
+  accepted: 4
+  bin 0: 3
+  bin 1: 1
+  site 0: 1 passed, 3 failed, too few dies to judge
+  site 1: 0 passed, 0 failed, too few dies to judge
+  awaiting retest: (2, 0) (3, 0)
+wafer 2
+  touchdown 2: site 0 stuck
+  release: site 0: took back 2
+  accepted: 0
+  site 0: 0 passed, 0 failed, too few dies to judge
+  site 1: 0 passed, 0 failed, too few dies to judge
+  awaiting retest: (0, 0) (1, 0)" <<END
+touchdown 0,0,0 -
+touchdown 1,0,0 -
+release 0
+touchdown 2,0,0 -
+touchdown 0,0,0 -
+touchdown 3,0,0 -
+release 0
+touchdown 0,1,0 -
+touchdown 1,0,1 -
+touchdown 1,1,0 0,0,1
+wafer
+touchdown 0,0,0 -
+touchdown 1,0,0 -
+release 0
 END
 
 # A damaged touchdown stops the replay, and its wafer gets no totals.
