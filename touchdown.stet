@@ -74,6 +74,10 @@ pub type Counter {
   claim every site in 0..@sites.size, failed in @streaks.of(site) {
     @map.at_index(failed.index) == :counted and @grades.get(failed.bin) == :failing
   }
+  // **No die is taken back twice on one wafer,** since it never joins a second streak.
+  claim every site in 0..@sites.size, failed in @streaks.of(site) {
+    not @map.was_taken_back(failed.index)
+  }
   claim every site in 0..@sites.size { @streaks.of(site).size <= @sites[site].failed }
   claim every bin in 0..@bins.size { @streaks.count_in_bin(bin) <= @bins[bin] }
 
@@ -236,6 +240,11 @@ export fn Counter.touchdown(edit self, dies: [Die?]) -> Report fails TouchdownPr
 
   claim @has_ink_of(old self)
 
+  // **A die that was taken back is known as one,** even once it has been retested.
+  claim every index: Int {
+    @map.was_taken_back(index) == before.map.was_taken_back(index)
+  }
+
   claim if succeeds {
     every site in 0..dies.size { before.is_due_streak(dies, site, @streaks.of(site)) }
   }
@@ -326,6 +335,13 @@ export fn Counter.release(edit self, site: Int) -> Size fails ReleaseProblem {
       or (before.map.at(x, y) == :counted and @map.at(x, y) == :waiting)
   }
 
+  // **No die is taken back twice,** and one that was taken back is known as one from then on.
+  claim every index: Int {
+    if before.map.was_taken_back(index) {
+      @map.was_taken_back(index) and @map.at_index(index) == before.map.at_index(index)
+    }
+  }
+
   // **Ink lasts** through a release.
   claim @has_ink_of(old self)
 
@@ -347,6 +363,7 @@ export fn Counter.release(edit self, site: Int) -> Size fails ReleaseProblem {
       @bins[bin] == before.bins[bin] - taken[taken.size - done..].count(failed => failed.bin == bin)
     }
 
+    invariant every failed in @streaks.of(site) { not @map.was_taken_back(failed.index) }
     invariant @total.dies() == before.total.dies() - done
     invariant @map.waiting_count == before.map.waiting_count + done
     invariant @sites[site].failed == before.sites[site].failed - done
@@ -394,6 +411,9 @@ export fn Counter.ink(edit self, x: i32, y: i32) fails InkProblem {
   // **No die is forgotten.** One that has been accepted stays counted, or goes on waiting.
   claim if position is :counted | :waiting { @map.at(x, y) == position }
   claim @accepted() == before.accepted() and @waiting_count() == before.waiting_count()
+  claim every index: Int {
+    @map.was_taken_back(index) == before.map.was_taken_back(index)
+  }
 
   match @map.at(x, y) {
     :no_die => fail :off_map

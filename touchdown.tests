@@ -242,6 +242,40 @@ test "dies that fail again on retest stay counted" {
   expect counter.site_counts() == [tally.empty, Tally { passed: 0, failed: 2 }]
 }
 
+type Bin = i32 where 0 <= it <= 2
+type Limit = Int where 1 <= it <= 3
+
+fn release_stuck_sites(edit counter: Counter) {
+  for site in 0..2 {
+    if counter.streak(site) is some(streak) and streak.is_stuck { _ = counter.release(site) }
+  }
+}
+
+test "if every stuck site is released, one retest of each waiting die finishes the wafer" (
+  limit: Limit,
+  first_bins: [Bin; 12],
+  retest_bins: [Bin; 12],
+  is_retested_at_site_0: [Bool; 12],
+) {
+  var counter = counter_stuck_at(limit)
+  for x in 0..12 by 2 {
+    _ = counter.touchdown([die(i32(x), 0, first_bins[x]), die(i32(x + 1), 0, first_bins[x + 1])])
+    release_stuck_sites(edit counter)
+  }
+
+  var after: Coordinates? = none
+  while counter.next_waiting(after) is some(waiting) {
+    retest = some(die(waiting.x, 0, retest_bins[waiting.x]))
+    _ = counter.touchdown(
+      if is_retested_at_site_0[waiting.x] { [retest, none] } else { [none, retest] }
+    )
+    release_stuck_sites(edit counter)
+    after = waiting
+  }
+
+  expect counter.waiting_count() == 0 and counter.accepted() == 12
+}
+
 test "the next wafer has no streaks, and nothing waiting" {
   var counter = counter_stuck_at(1)
   _ = step(edit counter, [0, 0])

@@ -20,6 +20,14 @@ pub data Coordinates { x: i32, y: i32 }
 // back. An `inked` one never was, and can't be.
 pub type Position = no_die | uncounted | counted | waiting | inked
 
+// The index of each die that has been taken back on this wafer. Only proofs read it.
+type History { taken_back: ProofOnly<List<Size>> = proof_only([]) }
+
+// A `ProofOnly` field has no `==`, and without this a map would have none either.
+History is Equal {
+  fn equals(self, _other: History) -> Bool { true }
+}
+
 pub type WaferMap {
   min_x: i32,
   min_y: i32,
@@ -28,10 +36,15 @@ pub type WaferMap {
   positions: List<Position>,
   pub readonly waiting_count: Size,
   pub readonly inked_count: Size,
+  history: History = History {},
 }
   claim @columns > 0 and @rows > 0 and @positions.size == @columns * @rows
   claim @waiting_count == @waiting_dies()
   claim @inked_count == @inked_dies()
+  // A die that has been taken back either waits, or has been counted again.
+  claim every index, position in @positions {
+    if @was_taken_back(index) { position is :counted | :waiting } else { position != :waiting }
+  }
   // The rectangle may run past the largest coordinates, but no die there can be reported.
   claim every index, position in @positions {
     if position is :counted | :waiting {
@@ -80,6 +93,10 @@ pub spec fn WaferMap.size(self) -> Int { @positions.size }
 
 pub spec fn WaferMap.at_index(self, index: Int) -> Position { @positions.get(index) else :no_die }
 
+pub spec fn WaferMap.was_taken_back(self, index: Int) -> Bool {
+  any taken in @history.taken_back { taken == index }
+}
+
 // Whether these coordinates come later than `other`, by y and then by x. All are later than none.
 pub spec fn Coordinates.is_after(self, other: Coordinates?) -> Bool {
   earlier = other else return true
@@ -108,10 +125,14 @@ pub fn WaferMap.mark_counted(edit self, x: i32, y: i32) {
 pub fn WaferMap.mark_waiting(edit self, index: Size) {
   proved require @at_index(index) == :counted
 
+  // **No die is taken back twice on one wafer.**
+  proved require not @was_taken_back(index)
+
   claim @counted_dies() == (old self).counted_dies() - 1
 
   @positions[index] = :waiting
   @waiting_count += 1
+  @history.taken_back = proof_only(@history.taken_back + [index])
 }
 
 pub fn WaferMap.mark_inked(edit self, x: i32, y: i32) {
@@ -140,6 +161,7 @@ pub fn WaferMap.clear_marks(edit self) {
 
   @waiting_count = 0
   @inked_count = 0
+  @history = History {}
 }
 
 pub fn WaferMap.next_waiting(self, after: Coordinates?) -> Coordinates? {
