@@ -19,8 +19,8 @@ for ink, and a ticket has to say what inking a fail does to its site's streak.
    release takes it back.
 5. The skew flag is up exactly when some site's yield differs from the rest's by more than the
    configured gap, over at least the minimum sample.
-6. A new wafer starts from nothing, with no streaks, nothing waiting and no ink, and no call changes
-   the setup.
+6. A new wafer starts from nothing, with no streaks, nothing waiting or retested and no ink, and no
+   call changes the setup.
 7. A touchdown never allocates or frees memory, and never stops the control loop. Its time doesn't
    grow with the map or a streak. Releasing, inking and asking don't allocate or free memory either,
    and inking's time doesn't grow with the map.
@@ -30,6 +30,7 @@ for ink, and a ticket has to say what inking a fail does to its site's streak.
 10. No die is accepted while it's inked.
 11. Inking a die changes nothing about any other die.
 12. Ink lasts until the next wafer, and no longer.
+13. No die is taken back twice on one wafer.
 
 ## Other rules
 ### Dies
@@ -52,15 +53,18 @@ for ink, and a ticket has to say what inking a fail does to its site's streak.
 
 ### Streaks, releases and retests
 - A site's streak is the dies accepted there in failing bins since its last accepted pass, its last
-  release or the start of the wafer. Being idle, or having a die refused, neither lengthens nor ends
-  it. A pass ends it, and those fails then stand. Streaks are kept even with a stuck limit of 0.
+  release or the start of the wafer. Being idle, having a die refused or failing a retest neither
+  lengthens nor ends it. A pass ends it, even on retest, and those fails then stand. Streaks are kept
+  even with a stuck limit of 0.
 - Being stuck refuses no die.
 - A release takes back the whole streak, however long. Each die leaves the accepted count, its own
   bin's count and that site's fails. Standings and the skew flag follow at once, and the last
   touchdown's verdicts stay.
 - Releasing an unknown site, or one that isn't stuck, is refused, says which, and changes nothing.
 - Only a die that was taken back can be retested. Any site may report it, and it's judged like a die
-  that was never tested. It waits until it's accepted, and can then be taken back again.
+  that was never tested. It waits until it's accepted, so a refused report isn't a retest.
+- A retest is final. A fail on retest is counted as any fail is, and goes into the yields, but no
+  release takes it back.
 - The waiting dies are listed by rising y, and then rising x.
 
 ### Ink

@@ -69,7 +69,7 @@ int main(void) {
     touchdown_Counter_release(counter, site);  // Once it's clean, this takes back its streak.
   }
 
-  // Any site may retest the dies that were taken back. They come by rising y, and then x.
+  // Retest the dies that were taken back, on a good site. They come by rising y, and then x.
   touchdown_CoordinatesOrNone waiting = {.is_some = false};
   while ((waiting = touchdown_Counter_next_waiting(counter, waiting)).is_some) {
     printf("retest (%d, %d)\n", waiting.value.x, waiting.value.y);
@@ -82,6 +82,9 @@ int main(void) {
 `Counter_new` allocates the tables, and `drop_Counter` frees them. `Counter_new` aborts if memory runs
 out, or if a grade is neither of the two constants. A slice that the counter returns is good until
 the counter is next changed. Lock a counter yourself if several threads use it.
+
+**A retest is final.** A die that fails again stays counted, and doesn't join its site's streak. So a
+needle that's bad during a retest costs those dies. Retest on a site that's known to be good.
 
 A die takes about 12 ns, and the counter takes 17 bytes for each position of the map. A release's time
 grows with the streak, and listing all the waiting dies reads the map once.
@@ -126,8 +129,8 @@ in a newline, even the last, so that one which was cut off can't pass for a whol
   never raises the flag.
 
 **Stuck sites**
-- A site's *streak* is its current run of fails. An accepted fail joins it, and an accepted pass ends
-  it. A touchdown changes it in no other way.
+- A site's *streak* is its current run of fails. An accepted fail joins it, unless the die awaited
+  retest, and any accepted pass ends it. A touchdown changes it in no other way.
 - A site is stuck exactly when the stuck limit is above 0 and its streak has reached it. A touchdown's
   result says whether any site is.
 - A release is refused exactly when the site is unknown or isn't stuck. It then says which, and changes
@@ -135,6 +138,7 @@ in a newline, even the last, so that one which was cut off can't pass for a whol
 - Any other release takes back exactly that site's streak, and says how many dies that was. Each leaves
   the accepted count, its bin and that site's fails, and awaits retest. No other die, count or streak
   changes, and nor do the verdicts.
+- No die is taken back twice on one wafer.
 - The number of waiting dies is right. The list of them has each one, by rising y and then x, and no
   other die.
 

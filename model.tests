@@ -21,7 +21,7 @@ type Limit = Int where 0 <= it <= 3
 type Probe { x: X, y: Y, bin: Bin }
 type Step = touchdown([Probe?; site_count]) | release(Site) | ink(X, Y)
 type Wafer = List<Step>
-type Entry { site: Int, die: Die }
+type Entry { site: Int, die: Die, is_retest: Bool }
 
 type Model {
   dies_on_map: List<(Int, Int)>,
@@ -39,7 +39,7 @@ fn Model.record(edit self, site: Int, tested: Die?) -> Verdict {
   if @is_counted(die.x, die.y) { return :duplicate }
   if die.bin is not 0..=3 { return :unknown_bin }
 
-  @log.push(Entry { site, die })
+  @log.push(Entry { site, die, is_retest: @ever_accepted.has((die.x, die.y)) })
   @ever_accepted.add((die.x, die.y))
   :accepted
 }
@@ -50,11 +50,11 @@ fn Model.is_counted(self, x: i32, y: i32) -> Bool {
 
 fn is_fail(entry: Entry) -> Bool { entry.die.bin is 0 | 3 }
 
-// A site's dies since its last pass.
+// A site's dies since its last pass, apart from those that were retested.
 fn Model.streak_dies(self, site: Int) -> List<Die> {
   var dies = List<Die>()
   for entry in @log.filter(entry => entry.site == site) {
-    if is_fail(entry) { dies.push(entry.die) } else { dies.clear() }
+    if not is_fail(entry) { dies.clear() } else if not entry.is_retest { dies.push(entry.die) }
   }
 
   dies

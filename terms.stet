@@ -78,11 +78,13 @@ spec fn Counter.is_due_streak(self, dies: [Die?], site: Int, after: [Fail]) -> B
   }
 }
 
-// A pass ends the site's streak, and a fail joins it.
+// A pass ends the site's streak, and a fail joins it, unless it's a fail on retest.
 spec fn Counter.is_streak_after(self, site: Int, die: Die, after: [Fail]) -> Bool {
   if @grades.get(die.bin) == :passing { return after.size == 0 }
 
   streak = @streaks.of(site)
+  if @map.at(die.x, die.y) == :waiting { return after == streak }
+
   after.size == streak.size + 1
     and after[..streak.size] == streak
     and after[streak.size].index == @map.index_of(die.x, die.y)

@@ -42,7 +42,7 @@ pub data Report {
 }
 
 // The dies that a site has had accepted in failing bins since its last accepted pass, its last
-// release or the start of the wafer.
+// release or the start of the wafer. A fail on retest isn't one of them.
 pub data Streak { length: Size, is_stuck: Bool }
 
 pub type TouchdownProblem = wrong_site_count
@@ -280,7 +280,8 @@ export fn Counter.touchdown(edit self, dies: [Die?]) -> Report fails TouchdownPr
   Report { refused, is_skewed: @is_skewed(), is_any_stuck: @is_any_stuck() }
 }
 
-// Takes back a stuck site's whole streak, and returns how many dies that was. They await retest.
+// Takes back a stuck site's whole streak, and returns how many dies that was. They await retest,
+// which is final: no die is taken back twice on one wafer.
 export fn Counter.release(edit self, site: Int) -> Size fails ReleaseProblem {
   claim never allocates
   claim never frees
@@ -577,6 +578,7 @@ fn Counter.record(edit self, site: Size, die: Die) -> Verdict {
   verdict = @judge(die)
   if verdict != :accepted { return verdict }
 
+  is_retest = @map.at(die.x, die.y) == :waiting
   @map.mark_counted(die.x, die.y)
   @bins[die.bin] += 1
   match @grades[die.bin] {
@@ -588,8 +590,12 @@ fn Counter.record(edit self, site: Size, die: Die) -> Verdict {
     :failing => {
       @sites[site].failed += 1
       @total.failed += 1
-      index = @map.index_of(die.x, die.y) else never
-      @streaks.push(site, Fail { index, bin: die.bin })
+
+      // A retest is final, so its fail stays out of the streak, where a release could reach it.
+      if not is_retest {
+        index = @map.index_of(die.x, die.y) else never
+        @streaks.push(site, Fail { index, bin: die.bin })
+      }
     }
   }
 

@@ -217,7 +217,7 @@ test "a release that's refused says why, and changes nothing" {
   expect counter == before
 }
 
-test "a die waits until a retest is accepted, and can then be taken back again" {
+test "a die waits until a retest is accepted, and can't then be taken back again" {
   var counter = counter_stuck_at(1)
   _ = counter.touchdown([die(5, 0, 0), none])
   expect counter.release(0) == 1
@@ -227,8 +227,8 @@ test "a die waits until a retest is accepted, and can then be taken back again" 
 
   _ = counter.touchdown([none, die(5, 0, 2)])
   expect counter.bin_counts() == [0, 0, 1] and counter.waiting_count() == 0
-  expect counter.release(1) == 1
-  expect counter.bin_counts() == [0, 0, 0] and counter.waiting_count() == 1
+  expect counter.release(1) fails :not_stuck
+  expect counter.bin_counts() == [0, 0, 1] and counter.waiting_count() == 0
 }
 
 test "dies that fail again on retest stay counted" {

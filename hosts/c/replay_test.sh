@@ -237,8 +237,8 @@ release -1
 touchdown 0,0,1 -
 END
 
-# A die is taken back twice, from two sites. A refused retest goes on waiting. The next wafer starts
-# clean.
+# A die that fails its retest at a stuck site isn't taken back with the streak. A refused retest goes
+# on waiting. The next wafer starts clean.
 check_steps '' "\
 wafer 1
   touchdown 2: site 0 stuck
@@ -246,11 +246,12 @@ wafer 1
   release: site 1: took back 2
   release: site 1: refused: not stuck
   touchdown 3: site 1: refused (3, 1) in bin 9: unknown bin
-  release: site 0: took back 3
-  accepted: 0
-  site 0: 0 passed, 0 failed, too few dies to judge
+  release: site 0: took back 2
+  accepted: 1
+  bin 0: 1
+  site 0: 0 passed, 1 failed, too few dies to judge
   site 1: 0 passed, 0 failed, too few dies to judge
-  awaiting retest: (1, 0) (2, 0) (3, 1) (4, 1)
+  awaiting retest: (2, 0) (3, 1) (4, 1)
 wafer 2
   release: site 0: refused: not stuck
   accepted: 1
@@ -295,7 +296,6 @@ wafer 1
   touchdown 1: site 0 stuck
   release: site 1: refused: not stuck
   release: site 0: took back 1
-  touchdown 2: site 1 stuck
   accepted: 1
   bin 2: 1
   site 0: 0 passed, 0 failed, too few dies to judge
@@ -337,14 +337,15 @@ wafer 1
   accepted: 1
   bin 1: 1
   site 0: 1 passed, 0 failed, too few dies to judge
-  site 1: 0 passed, 0 failed, too few dies to judge" <<END
+  site 1: 0 passed, 0 failed, too few dies to judge
+  awaiting retest: (1, 0)" <<END
 release 0
 touchdown 0,0,0 -
 release 65536
 release 4294967296
 release -9223372036854775808
 release 0
-touchdown 0,0,0 -
+touchdown 1,0,0 -
 release 0
 touchdown 0,0,1 -
 END
