@@ -89,6 +89,48 @@ needle that's bad during a retest costs those dies. Retest on a site that's know
 A die takes about 12 ns, and the counter takes 17 bytes for each position of the map. A release's time
 grows with the streak, and listing all the waiting dies reads the map once.
 
+## Survive running out of memory
+Make the counter inside `touchdown_TRY`, which gives a status where the plain call would abort.
+
+```c
+#include <stdio.h>
+#include <string.h>
+#include "touchdown.h"
+
+static void count_a_touchdown(const touchdown_Setup *setup) {
+  touchdown_Heap heap = {0};
+  touchdown_CounterOrSetupProblem made;
+  touchdown_TryStatus status = touchdown_TRY(&heap, made = touchdown_Counter_new(setup));
+  if (status != touchdown_RETURNED || made.kind != touchdown_CounterOrSetupProblem_ok) {
+    puts(status == touchdown_OUT_OF_MEMORY ? "no memory for a counter" : "bad setup");
+    return;  // There's nothing to drop.
+  }
+  touchdown_Counter *counter = &made.ok;
+
+  touchdown_DieOrNone die = {.is_some = true, .value = {.x = 0, .y = 0, .bin = 1}};
+  touchdown_DieOrNoneSlice dies = {&die, 1};
+  touchdown_Counter_touchdown(counter, dies);
+  printf("accepted: %lld\n", (long long)touchdown_Counter_accepted(counter));
+
+  touchdown_drop_Counter(counter);
+}
+
+int main(void) {
+  static uint8_t has_die[100 * 100];
+  memset(has_die, 1, sizeof has_die);
+  const touchdown_Grade grades[] = {touchdown_Grade_failing, touchdown_Grade_passing};
+  touchdown_Setup setup = {
+      .layout = {.columns = 100, .rows = 100, .has_die = {has_die, sizeof has_die}},
+      .site_count = 1,
+      .grades = {grades, 2},
+      .skew_rule = {.max_gap = 1500, .min_sample = 30},
+  };
+
+  count_a_touchdown(&setup);
+  puts("carrying on");
+}
+```
+
 ## Recordings
 The lines come in this order. Blank ones, and those that start with `#`, are skipped. Every line ends
 in a newline, even the last, so that one which was cut off can't pass for a whole one.

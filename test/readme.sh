@@ -13,8 +13,14 @@ fail() {
   exit 1
 }
 
-# Prints the lines of the block that's in this language.
-block() { sed -n "/^\`\`\`$1\$/,/^\`\`\`\$/p" README.md | sed '1d;$d'; }
+# Prints the lines of the first block that's in this language, or of the one with this number.
+block() {
+  awk -v start="\`\`\`$1" -v wanted="${2:-1}" '
+    $0 == "```" { is_wanted = 0 }
+    is_wanted
+    $0 == start { is_wanted = ++seen == wanted }
+  ' README.md
+}
 
 # The last command under "Try it" prints what's shown, where a line with … stands for any lines.
 block sh | sed '$d' | sh -eu
@@ -24,13 +30,24 @@ case $report in
   *) fail "the replay should print what's shown" "$report" ;;
 esac
 
-# The C example is built by the same command, in place of the two C files, and has no warnings.
-block c >example.c
-block sh | grep '^cc ' |
-  sed 's|hosts/c/.*\.c|-Wall -Wextra -Werror example.c|; s|dist/replay|example|' | sh -eu
+# A C example is built by the same command, in place of the two C files, and has no warnings.
+build_example() {
+  block c "$1" >example.c
+  block sh | grep '^cc ' |
+    sed 's|hosts/c/.*\.c|-Wall -Wextra -Werror example.c|; s|dist/replay|example|' | sh -eu
+}
+
+build_example 1
 output=$(./example)
 [ "$output" = "site 1 was off the map" ] ||
-  fail "the C example should find site 1 off the map" "$output"
+  fail "the first C example should find site 1 off the map" "$output"
+
+# The way to survive running out of memory also works when there's enough.
+counted="accepted: 1
+carrying on"
+build_example 2
+output=$(./example)
+[ "$output" = "$counted" ] || fail "the second C example should count a die" "$output"
 
 # The sample lines under "Recordings" make a recording, in which one die passes and one is inked.
 sed -n '/^## Recordings/,/^## /s/^| `\([^`]*\)` |.*/\1/p' README.md >sample.txt
