@@ -31,10 +31,11 @@ case $report in
 esac
 
 # A C example is built by the same command, in place of the two C files, and has no warnings.
+# This takes the example's number, and anything else to give the compiler.
 build_example() {
   block c "$1" >example.c
   block sh | grep '^cc ' |
-    sed 's|hosts/c/.*\.c|-Wall -Wextra -Werror example.c|; s|dist/replay|example|' | sh -eu
+    sed "s|hosts/c/.*\.c|-Wall -Wextra -Werror example.c ${2:-}|; s|dist/replay|example|" | sh -eu
 }
 
 build_example 1
@@ -48,6 +49,27 @@ carrying on"
 build_example 2
 output=$(./example)
 [ "$output" = "$counted" ] || fail "the second C example should count a die" "$output"
+
+# Wherever memory runs out, that example learns of it, carries on and leaves nothing behind. Each run
+# has one more allocation than the last, until it has enough.
+build_example 2 "hosts/c/failing_heap.c -Wl,--wrap=malloc,--wrap=calloc,--wrap=realloc,--wrap=free"
+for allocations in $(seq 0 20); do
+  output=$(GOOD_ALLOCATIONS=$allocations ./example)
+  [ "$output" != "$counted" ] || break
+  [ "$output" = "no memory for a counter
+carrying on" ] || fail "the second C example should survive on $allocations allocations" "$output"
+done
+[ "$output" = "$counted" ] && [ "$allocations" -gt 1 ] ||
+  fail "the second C example should run out partway through its counter, and then not" "$output"
+
+# A call that takes a counter without `const` changes or frees it, so it needs the counter's heap.
+editors=$(sed -n 's/^static inline .* \(touchdown_[A-Za-z_]*\)(touchdown_Counter \*.*/\1(/p' \
+  dist/c/touchdown.h)
+calls=$(grep -F "$editors" example.c)
+if echo "$calls" | grep -v 'touchdown_TRY(&heap, ' >&2; then
+  echo "README.md: the second C example should make those calls with the counter's heap" >&2
+  exit 1
+fi
 
 # The sample lines under "Recordings" make a recording, in which one die passes and one is inked.
 sed -n '/^## Recordings/,/^## /s/^| `\([^`]*\)` |.*/\1/p' README.md >sample.txt
