@@ -81,7 +81,9 @@ for ink, and a ticket has to say what inking a fail does to its site's streak.
   minimum sample of at least 1 and a stuck limit of at least 0. A different map or probe card needs a
   new counter.
 - Making a counter aborts if memory runs out, or if a grade is neither constant, and the replay then
-  aborts too. A control loop that has to survive those can make the call inside `touchdown_TRY`.
+  aborts too. A control loop that has to survive those makes the counter inside `touchdown_TRY`, with a
+  heap, and then makes every call that changes or drops it inside `touchdown_TRY` with that same heap.
+  README.md has the code.
 
 ### The replay
 - It exits with 0 whatever die, release or ink it refused, and whatever it flagged, and with 2 if it's

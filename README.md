@@ -80,8 +80,9 @@ int main(void) {
 }
 ```
 `Counter_new` allocates the tables, and `drop_Counter` frees them. `Counter_new` aborts if memory runs
-out, or if a grade is neither of the two constants. A slice that the counter returns is good until
-the counter is next changed. Lock a counter yourself if several threads use it.
+out, or if a grade is neither of the two constants. The next section shows how to survive that. A slice
+that the counter returns is good until the counter is next changed. Lock a counter yourself if several
+threads use it.
 
 **A retest is final.** A die that fails again stays counted, and doesn't join its site's streak. So a
 needle that's bad during a retest costs those dies. Retest on a site that's known to be good.
@@ -90,7 +91,13 @@ A die takes about 12 ns, and the counter takes 17 bytes for each position of the
 grows with the streak, and listing all the waiting dies reads the map once.
 
 ## Survive running out of memory
-Make the counter inside `touchdown_TRY`, which gives a status where the plain call would abort.
+Make the counter inside `touchdown_TRY`, which gives a status where the plain call would abort. Give it
+a zeroed heap, so that a failure leaves no memory behind. The counter then belongs to that heap:
+
+- **Make every call that changes or drops the counter inside `touchdown_TRY`, with the same heap.** Those
+  are `touchdown`, `release`, `ink`, `next_wafer` and `drop_Counter`. A plain `drop_Counter` would crash.
+  None of them can run out of memory, and the calls that only read the counter need no heap.
+- Keep the heap where it is until the counter is dropped. To try again after a failure, use a new one.
 
 ```c
 #include <stdio.h>
@@ -109,10 +116,10 @@ static void count_a_touchdown(const touchdown_Setup *setup) {
 
   touchdown_DieOrNone die = {.is_some = true, .value = {.x = 0, .y = 0, .bin = 1}};
   touchdown_DieOrNoneSlice dies = {&die, 1};
-  touchdown_Counter_touchdown(counter, dies);
+  touchdown_TRY(&heap, touchdown_Counter_touchdown(counter, dies));
   printf("accepted: %lld\n", (long long)touchdown_Counter_accepted(counter));
 
-  touchdown_drop_Counter(counter);
+  touchdown_TRY(&heap, touchdown_drop_Counter(counter));
 }
 
 int main(void) {
@@ -225,8 +232,9 @@ whether the map and the dies that C passes are the prober's real ones.
   on wafers and streaks of up to 16 million dies.
 - **That a touchdown's time doesn't grow with the map or a streak, nor an ink's with the map.** Those
   tests would never finish if it grew in step with them.
-- **This page:** its commands, its C example and its sample recording are run, and the header may list
-  no claim as unproved. The example has no stuck site, so its release and retest are only compiled.
+- **This page:** its commands, its C examples and its sample recording are run, and the header may list
+  no claim as unproved. The first example has no stuck site, so its release and retest are only
+  compiled. The second is run with memory running out at each allocation, and may leave none behind.
 
 model.tests also compares the counter with a plain log of dies. Nothing tests the replay when memory
 runs out, or when a map has more than 2,147,483,647 rows or columns.

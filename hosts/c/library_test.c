@@ -339,6 +339,25 @@ static void test_a_counter_needs_memory_and_real_grades(void) {
   EXPECT(new_counter_aborts(setup, true));
 }
 
+// README.md has a loop that must survive a lack of memory make these calls in this way.
+static void test_a_counter_with_its_own_heap_leaves_it_alone(void) {
+  touchdown_Setup setup = small_setup();
+  setup.stuck_limit = 1;
+  touchdown_Heap heap = {0};
+  touchdown_Counter counter;
+  EXPECT(touchdown_TRY(&heap, counter = new_counter(setup)) == touchdown_RETURNED);
+  long calls_after_setup = heap_calls;
+
+  EXPECT(touchdown_TRY(&heap, ink(&counter, 1, 0)) == touchdown_RETURNED);
+  EXPECT(touchdown_TRY(&heap, touch(&counter, die(0, 0, FAIL_BIN), no_die)) == touchdown_RETURNED);
+  EXPECT(touchdown_TRY(&heap, release(&counter, 0)) == touchdown_RETURNED);
+  EXPECT(touchdown_Counter_waiting_count(&counter) == 1);
+  EXPECT(touchdown_TRY(&heap, touchdown_Counter_next_wafer(&counter)) == touchdown_RETURNED);
+
+  EXPECT(heap_calls == calls_after_setup);
+  EXPECT(touchdown_TRY(&heap, touchdown_drop_Counter(&counter)) == touchdown_RETURNED);
+}
+
 enum { SIDE = 4096, DIE_COUNT = SIDE * SIDE };
 
 static touchdown_Counter new_huge_counter(uint16_t site_count, int64_t stuck_limit) {
@@ -451,6 +470,7 @@ int main(void) {
   test_an_idle_site_is_not_counted_for_its_old_die();
   test_a_bad_setup_is_a_failure();
   test_a_counter_needs_memory_and_real_grades();
+  test_a_counter_with_its_own_heap_leaves_it_alone();
   test_a_huge_wafer(16);
   test_a_huge_wafer(UINT16_MAX);
   test_a_huge_wafer_is_taken_back(1);
