@@ -591,6 +591,18 @@ for rest_of_die in -1,0,1 -; do
     $rest_of_die | check 1 "wafer 1" "run:7: $cut_off"
 done
 
+# A touchdown isn't lost in a comment that ends in a lone carriage return. With a newline, it's read.
+hidden_text="the comment goes on after a carriage return, which doesn't end a line"
+printf "$notched_start# needle cleaned\rtouchdown 0,0,1 1,0,1\n" |
+  check 1 "wafer 1" "run:9: $hidden_text"
+two_passes="\
+wafer 1
+  accepted: 2
+  bin 1: 2
+  site 0: 1 passed, 0 failed, too few dies to judge
+  site 1: 1 passed, 0 failed, too few dies to judge"
+printf '# needle cleaned\r\ntouchdown 0,0,1 1,0,1\n' | check_notched "$two_passes"
+
 # A recording with every kind of line. After each, marked by >, is what it adds to the report.
 cat >"$work/session" <<END
 sites 2
