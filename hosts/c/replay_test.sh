@@ -671,6 +671,35 @@ cut_here() {
 }
 for_each_byte cut_here
 
+# These replay that recording as edited by sed. It either reads as before, or stops with this message.
+"$replay" "$work/whole" >"$work/report"
+without_report() { "$@" >/dev/null; }
+reads_the_same() { sed "$1" "$work/whole" | check 0 "$(cat "$work/report")" ""; }
+is_damaged() {
+  sed "$1" "$work/whole" >"$work/run"
+  check_command 1 "" "$2" without_report "$replay" "$work/run"
+}
+line_at() { sed -n "$1p" "$work/whole"; }
+last_line=$(wc -l <"$work/whole")
+
+# Wherever a lone carriage return stands for a newline, the line after it is either read or reported.
+for line in $(seq $((last_line - 1))); do
+  join="$line{N;s/\n/\r/}"
+  case $(line_at $line)'|'$(line_at $((line + 1))) in
+    '|'* | *'|') reads_the_same "$join" ;;
+    '#'*) is_damaged "$join" "run:$line: $hidden_text" ;;
+    *) is_damaged "$join" "run:$line: the line has too many words" ;;
+  esac
+done
+
+# No comment hides any line, and one that hides nothing is skipped wherever it stands.
+for line in $(seq $last_line); do
+  for comment in '#\r' '#a\r' ' \t# a b \r \t' '# a\r\r' '\r# a\r' '# a\r# b\r'; do
+    [ -z "$(line_at $line)" ] || is_damaged "${line}s/^/$comment/" "run:$line: $hidden_text"
+  done
+  for comment in '#\r' '# a\r \t\r' '\r# a'; do reads_the_same "${line}s/^/$comment\n/"; done
+done
+
 # Each of these edits one line of the setup.
 bad_setup() { printf "$setup" | sed "$1" | check 1 "" "$2"; }
 bad_setup 's/sites 2/sites 65538/' "run:1: expected a number from 1 to 65535"
@@ -735,7 +764,6 @@ fail_read_here() {
 for_each_byte fail_read_here
 
 # Whichever write fails, the replay gives its cause, and the report stops there and has no hole.
-"$replay" "$work/whole" >"$work/report"
 for written in $(seq 0 $(($(wc -l <"$work/report") - 1))); do
   head -n $written "$work/report" >"$work/start"
   check_command 1 "$(cat "$work/start")" "$cant_write" \
