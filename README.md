@@ -140,7 +140,9 @@ int main(void) {
 
 ## Recordings
 The lines come in this order. Blank ones, and those that start with `#`, are skipped. Every line ends
-in a newline, even the last, so that one which was cut off can't pass for a whole one.
+in a newline, even the last, so that one which was cut off can't pass for a whole one. A carriage
+return may come before the newline, but doesn't end a line by itself. So a comment that has anything
+but blanks after one is a damaged line.
 
 | Line | Meaning |
 |-|-|

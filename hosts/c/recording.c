@@ -34,6 +34,14 @@ static void need_end_of_line(Recording *recording) {
   if (strtok_r(NULL, blanks, &recording->unread)) refuse(recording, "the line has too many words");
 }
 
+// Whether this is a comment with more than blanks after a carriage return. An editor may show that
+// text as a line of its own, which would be lost if the comment were skipped.
+static bool is_comment_hiding_text(const char *line) {
+  const char *start = line + strspn(line, blanks);
+  const char *rest = *start == '#' ? strchr(start, '\r') : NULL;
+  return rest && rest[strspn(rest, blanks)] != '\0';
+}
+
 // Moves to the next line that isn't blank or a comment.
 static void read_line(Recording *recording) {
   if (recording->keyword) need_end_of_line(recording);
@@ -49,6 +57,9 @@ static void read_line(Recording *recording) {
     }
     recording->line_number++;
     if (strlen(recording->line) != (size_t)size) refuse(recording, "the line has a zero byte");
+    if (is_comment_hiding_text(recording->line)) {
+      refuse(recording, "the comment goes on after a carriage return, which doesn't end a line");
+    }
     // Part of a line can look like a whole one, as when bin 12 is cut to 1.
     if (recording->line[size - 1] != '\n') {
       refuse(recording, "the line has no newline, so the recording may be cut off");

@@ -603,6 +603,9 @@ wafer 1
   site 1: 1 passed, 0 failed, too few dies to judge"
 printf '# needle cleaned\r\ntouchdown 0,0,1 1,0,1\n' | check_notched "$two_passes"
 
+# If every line ends that way, the carriage return is blamed, and not the lack of a newline.
+printf "# Lot 7\n$setup" | tr '\n' '\r' | check 1 "" "run:1: $hidden_text"
+
 # A recording with every kind of line. After each, marked by >, is what it adds to the report.
 cat >"$work/session" <<END
 sites 2
