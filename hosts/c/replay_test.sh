@@ -179,6 +179,44 @@ touchdown 0,0,0 - -
 touchdown 1,0,1 - -
 END
 
+# The skew moves from site 0 to site 1, and the flag never drops.
+three_sites='sites 3\nbins FP\nskew 4000 1\norigin 0 0\nrow oooooooo\nwafer'
+check 0 "\
+wafer 1
+  touchdown 1: skew flag up, site 0 low, site 1 high, site 2 high
+  touchdown 3: skew flag still up, site 1 low, site 2 high
+  accepted: 8
+  bin 0: 3
+  bin 1: 5
+  site 0: 1 passed, 1 failed, in line
+  site 1: 1 passed, 2 failed, low
+  site 2: 3 passed, 0 failed, high" "" <<END
+$(printf "$three_sites")
+touchdown 0,0,0 1,0,1 2,0,1
+touchdown - 3,0,0 4,0,1
+touchdown 5,0,1 6,0,0 7,0,1
+END
+
+# Site 1 is low, comes back in line, and is made low again by a release.
+check 0 "\
+wafer 1
+  touchdown 1: skew flag up, site 0 low, site 1 low, site 2 high
+  touchdown 2: site 0 stuck
+  release: site 0: took back 2
+  release: skew flag still up, site 1 low, site 2 high
+  accepted: 4
+  bin 0: 1
+  bin 1: 3
+  site 0: 0 passed, 0 failed, too few dies to judge
+  site 1: 1 passed, 1 failed, low
+  site 2: 2 passed, 0 failed, high
+  awaiting retest: (0, 0) (3, 0)" "" <<END
+$(printf "$three_sites" | sed '3a stuck 2')
+touchdown 0,0,0 1,0,0 2,0,1
+touchdown 3,0,0 4,0,1 5,0,1
+release 0
+END
+
 # Replays the steps on standard input, after this start as edited by sed, and expects this report.
 retest_start='sites 2\nbins FPF\nskew 5000 2\nstuck 2\norigin 0 0\nrow ooooo\nrow ooooo\nwafer\n'
 check_steps() { { printf "$retest_start" | sed "$1"; cat; } | check 0 "$2" ""; }
