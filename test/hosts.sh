@@ -19,9 +19,11 @@ $dist/library_test
 
 compile replay hosts/c/replay.c hosts/c/recording.c
 hosts/c/replay_test.sh $dist/replay
+hosts/c/skew_test.sh $dist/replay
 
 # A read past the end of a table, or a leak, seldom shows in the report. The sanitizers catch those.
 # Their library is linked statically since some of the tests preload another.
 compile checked_replay hosts/c/replay.c hosts/c/recording.c $dist/touchdown_rt.c -pthread \
   -fsanitize=address,undefined -fno-sanitize-recover=all -static-libasan -no-pie
 hosts/c/replay_test.sh $dist/checked_replay
+hosts/c/skew_test.sh $dist/checked_replay
