@@ -31,6 +31,7 @@ for ink, and a ticket has to say what inking a fail does to its site's streak.
 11. Inking a die changes nothing about any other die.
 12. Ink lasts until the next wafer, and no longer.
 13. No die is taken back twice on one wafer.
+14. Whenever a site turns low, the replay names it at that step.
 
 ## Other rules
 ### Dies
@@ -99,6 +100,9 @@ for ink, and a ticket has to say what inking a fail does to its site's streak.
 - A touchdown prints its refusals, then each site that became or stopped being stuck, by rising site,
   then any change in the skew flag. A release isn't numbered. It prints one line, and then any change
   in the skew flag.
+- If the flag is up before and after a touchdown or a release, and a site is low that wasn't just
+  before it, `skew flag still up` stands where a change would, with the low and high sites. A site that
+  only turns high, or comes back in line, prints nothing.
 - An ink isn't numbered. It prints one line if it's refused, and otherwise nothing.
 - A wafer's totals give the number of inked dies straight after the accepted count, if there are any.
   They list only the bins that have dies, and end with the waiting dies, if there are any.

@@ -84,6 +84,10 @@ out, or if a grade is neither of the two constants. The next section shows how t
 that the counter returns is good until the counter is next changed. Lock a counter yourself if several
 threads use it.
 
+**The low sites can change while the skew flag stays up,** as when a second needle goes bad. So don't
+wait for the flag to change. While it's up, ask `Counter_standing` about each site after every touchdown
+and release. The replay does, and prints `skew flag still up` when another site has turned low.
+
 **A retest is final.** A die that fails again stays counted, and doesn't join its site's streak. So a
 needle that's bad during a retest costs those dies. Retest on a site that's known to be good.
 
@@ -227,8 +231,9 @@ whether the map and the dies that C passes are the prober's real ones.
 
 ## What's only tested
 - **The replay and its reader:** where a map lies, the report, damaged lines and each exit status. A
-  recording is cut off at every byte, and each read and write is made to fail. These tests run again
-  under the address and undefined-behavior sanitizers.
+  recording is cut off at every byte, and each read and write is made to fail. On drawn runs, each site
+  that turns low has to be named at that step. These tests run again under the address and
+  undefined-behavior sanitizers.
 - **The calls through the header,** including when `Counter_new` aborts, and that a refused setup or a
   dropped counter leaves no memory behind. The built library's calls of malloc and free are counted,
   on wafers and streaks of up to 16 million dies.

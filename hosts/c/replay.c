@@ -48,7 +48,7 @@ static const char *const standings[] = {
 typedef struct {
   bool is_skewed;
   bool is_any_stuck;  // As of the last touchdown.
-  bool *is_stuck;  // For each site.
+  bool *is_stuck, *is_low;  // For each site.
 } Shown;
 
 // This follows each write, so that the report has no hole, and errno still holds the cause.
@@ -87,8 +87,26 @@ static void print_stuck_changes(const touchdown_Counter *counter, long step, Sho
   }
 }
 
-static void print_flag(const touchdown_Counter *counter, bool is_skewed) {
-  print("skew flag %s", is_skewed ? "up" : "down");
+// Takes in the flag and the low sites after a step. Returns what to say of the flag, or NULL.
+static const char *follow_skew(const touchdown_Counter *counter, bool is_skewed, Shown *shown) {
+  bool was_skewed = shown->is_skewed, has_any_turned_low = false;
+  if (!is_skewed && !was_skewed) return NULL;  // No site is low while the flag is down.
+
+  shown->is_skewed = is_skewed;
+  size_t site_count = touchdown_Counter_site_counts(counter).size;
+  for (size_t site = 0; site < site_count; site++) {
+    touchdown_Standing standing = touchdown_Counter_standing(counter, (int64_t)site).value;
+    bool is_low = standing == touchdown_Standing_low;
+    if (is_low && !shown->is_low[site]) has_any_turned_low = true;
+    shown->is_low[site] = is_low;
+  }
+
+  if (is_skewed != was_skewed) return is_skewed ? "up" : "down";
+  return has_any_turned_low ? "still up" : NULL;
+}
+
+static void print_flag(const touchdown_Counter *counter, const char *news) {
+  print("skew flag %s", news);
   for (size_t site = 0; site < touchdown_Counter_site_counts(counter).size; site++) {
     touchdown_Standing standing = touchdown_Counter_standing(counter, (int64_t)site).value;
     if (standing == touchdown_Standing_low || standing == touchdown_Standing_high) {
@@ -138,10 +156,10 @@ static void touch_down(touchdown_Counter *counter, long step, touchdown_DieOrNon
   if (result.ok.is_any_stuck || shown->is_any_stuck) print_stuck_changes(counter, step, shown);
   shown->is_any_stuck = result.ok.is_any_stuck;
 
-  if (result.ok.is_skewed == shown->is_skewed) return;
-  shown->is_skewed = result.ok.is_skewed;
+  const char *news = follow_skew(counter, result.ok.is_skewed, shown);
+  if (!news) return;
   print("  touchdown %ld: ", step);
-  print_flag(counter, shown->is_skewed);
+  print_flag(counter, news);
 }
 
 static void release(touchdown_Counter *counter, int64_t site, Shown *shown) {
@@ -154,10 +172,10 @@ static void release(touchdown_Counter *counter, int64_t site, Shown *shown) {
   print("  release: site %" PRId64 ": took back %" PRId64 "\n", site, result.ok);
   shown->is_stuck[site] = false;
 
-  if (touchdown_Counter_is_skewed(counter) == shown->is_skewed) return;
-  shown->is_skewed = !shown->is_skewed;
+  const char *news = follow_skew(counter, touchdown_Counter_is_skewed(counter), shown);
+  if (!news) return;
   print("  release: ");
-  print_flag(counter, shown->is_skewed);
+  print_flag(counter, news);
 }
 
 static void ink(touchdown_Counter *counter, touchdown_Coordinates die) {
@@ -170,9 +188,10 @@ static void ink(touchdown_Counter *counter, touchdown_Coordinates die) {
 
 static void probe_wafer(touchdown_Counter *counter, Recording *recording) {
   touchdown_DieOrNoneSlice dies = {recording->dies, recording->setup.site_count};
-  bool is_stuck[dies.size];
+  bool is_stuck[dies.size], is_low[dies.size];
   memset(is_stuck, 0, sizeof is_stuck);
-  Shown shown = {.is_stuck = is_stuck};
+  memset(is_low, 0, sizeof is_low);
+  Shown shown = {.is_stuck = is_stuck, .is_low = is_low};
   long touchdowns = 0;
 
   for (Step next; (next = recording_next_step(recording)) != END_OF_WAFER;) {
