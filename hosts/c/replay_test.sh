@@ -760,7 +760,7 @@ for limit in x 1.5 9223372036854775808; do
   bad_setup "3a stuck $limit" "run:4: $not_64_bits"
 done
 bad_setup '2a stuck 2' "run:3: expected a 'skew' line"
-bad_setup '3a stuck 2\nstuck 2' "run:5: expected a 'origin' line"
+bad_setup '3a stuck 2\nstuck 2' "run:5: expected an 'origin' line"
 bad_setup '4a stuck 2' "run:5: expected a 'row' line"
 bad_setup 's/origin 0 0/origin 0/' "run:4: the line has too few words"
 bad_setup '/row/d' "run:4: expected a 'row' line"
