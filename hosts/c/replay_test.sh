@@ -773,6 +773,13 @@ bad_setup 's/row oo\./release 0/' "run:6: expected a 'wafer' line"
 bad_setup 's/row oo\./ink 0,0/' "run:6: expected a 'wafer' line"
 check 1 "" "run:0: expected a 'sites' line" </dev/null
 
+# Whichever line is missing, the message names it, with the right article.
+line=0
+for missing in "a 'sites'" "a 'bins'" "a 'skew'" "an 'origin'" "a 'row'" "a 'wafer'"; do
+  line=$((line + 1))
+  bad_setup "${line}s/.*/other/" "run:$line: expected $missing line"
+done
+
 # It takes exactly one argument.
 demo=recordings/stuck_needle.txt
 check_command 2 "" "usage: replay RECORDING" "$replay"
