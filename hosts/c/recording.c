@@ -76,7 +76,8 @@ static bool take_line(Recording *recording, const char *keyword) {
 }
 
 static void need_line(Recording *recording, const char *keyword) {
-  if (!take_line(recording, keyword)) refuse(recording, "expected a '%s' line", keyword);
+  if (take_line(recording, keyword)) return;
+  refuse(recording, "expected %s '%s' line", strchr("aeiou", keyword[0]) ? "an" : "a", keyword);
 }
 
 static char *need_word(Recording *recording) {
