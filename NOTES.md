@@ -1,14 +1,5 @@
 # Notes
 
-## Open questions about the spec
-**Should ink be able to remove a die that has already been accepted?** The ticket for ink allows it "at
-any time during a wafer", and has an inked die in no count and needing no test. But an accepted die
-would then be neither counted nor awaiting retest, which rule 2 forbids, and the ticket doesn't name
-that rule. So for now, inking a die that's counted or awaits retest is refused. The cost is that a
-scratch has to be inked before the card reaches it. If it's inked later, its fails stay in the counts
-and the streaks, and a release has them wait for a retest. To allow it, rules 2 and 4 need an exception
-for ink, and a ticket has to say what inking a fail does to its site's streak.
-
 ## Rules that must always hold
 1. The bin counts add up to the number of dies accepted on this wafer, and so do the site counts. A
    die that's taken back leaves all three.
