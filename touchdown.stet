@@ -578,8 +578,6 @@ fn Counter.record(edit self, site: Size, die: Die) -> Verdict {
   verdict = @judge(die)
   if verdict != :accepted { return verdict }
 
-  is_retest = @map.at(die.x, die.y) == :waiting
-  @map.mark_counted(die.x, die.y)
   @bins[die.bin] += 1
   match @grades[die.bin] {
     :passing => {
@@ -592,13 +590,14 @@ fn Counter.record(edit self, site: Size, die: Die) -> Verdict {
       @total.failed += 1
 
       // A retest is final, so its fail stays out of the streak, where a release could reach it.
-      if not is_retest {
+      if @map.at(die.x, die.y) != :waiting {
         index = @map.index_of(die.x, die.y) else never
         @streaks.push(site, Fail { index, bin: die.bin })
       }
     }
   }
 
+  @map.mark_counted(die.x, die.y)
   :accepted
 }
 
