@@ -406,23 +406,29 @@ static void test_a_huge_wafer(uint16_t site_count) {
   free(dies);
 }
 
-// Fails each of 16.8 million dies, releases every site, and lists the dies. It would never finish if
-// a touchdown's time grew with a streak, or if each release or each listed die read the whole map.
+static void fail_every_die(touchdown_Counter *counter, touchdown_DieOrNone *dies,
+                           uint16_t site_count, bool should_stick) {
+  for (int32_t next = 0; next < DIE_COUNT;) {
+    for (int site = 0; site < site_count; site++, next++) {
+      dies[site] = next < DIE_COUNT ? die(next % SIDE, next / SIDE, FAIL_BIN) : no_die;
+    }
+    touchdown_ReportOrTouchdownProblem result =
+        touchdown_Counter_touchdown(counter, (touchdown_DieOrNoneSlice){dies, site_count});
+    EXPECT(result.kind == touchdown_ReportOrTouchdownProblem_ok);
+    EXPECT(result.ok.is_any_stuck == should_stick);
+  }
+}
+
+// Fails each of 16.8 million dies, releases every site, lists the dies and fails them again. It would
+// never finish if a touchdown's time grew with a streak or with the dies that were taken back, or if
+// each release or each listed die read the whole map.
 static void test_a_huge_wafer_is_taken_back(uint16_t site_count) {
   touchdown_Counter counter = new_huge_counter(site_count, 1);
   touchdown_DieOrNone *dies = malloc(site_count * sizeof *dies);
   EXPECT(dies);
   long calls_after_setup = heap_calls;
 
-  for (int32_t next = 0; next < DIE_COUNT;) {
-    for (int site = 0; site < site_count; site++, next++) {
-      dies[site] = next < DIE_COUNT ? die(next % SIDE, next / SIDE, FAIL_BIN) : no_die;
-    }
-    touchdown_ReportOrTouchdownProblem result =
-        touchdown_Counter_touchdown(&counter, (touchdown_DieOrNoneSlice){dies, site_count});
-    EXPECT(result.kind == touchdown_ReportOrTouchdownProblem_ok && result.ok.is_any_stuck);
-  }
-
+  fail_every_die(&counter, dies, site_count, true);
   for (int site = 0; site < site_count; site++) {
     EXPECT(release(&counter, site) == DIE_COUNT / site_count + (site < DIE_COUNT % site_count));
   }
@@ -435,6 +441,10 @@ static void test_a_huge_wafer_is_taken_back(uint16_t site_count) {
     EXPECT(waiting.is_some && waiting.value.x == next % SIDE && waiting.value.y == next / SIDE);
   }
   EXPECT(!touchdown_Counter_next_waiting(&counter, waiting).is_some);
+
+  fail_every_die(&counter, dies, site_count, false);
+  EXPECT(touchdown_Counter_accepted(&counter) == DIE_COUNT);
+  EXPECT(touchdown_Counter_waiting_count(&counter) == 0);
   EXPECT(heap_calls == calls_after_setup);
 
   touchdown_drop_Counter(&counter);
