@@ -83,8 +83,8 @@
   if the setup is refused, and at the first read or write that fails.
 - A recording doesn't mark its end. One that's cut off inside a line is refused, and so is one whose
   editor left off the last newline. One that's cut off between two lines reads as a shorter run.
-- A comment starts at its `#`, so a carriage return before that is just a blank. One that goes on after
-  a carriage return is reported for that, even if it also lacks a newline.
+- A comment starts at its `#`, so a carriage return before that is just a blank. A comment that goes on
+  after a carriage return is reported for that, even if it also lacks a newline.
 - A stuck limit or a released site that doesn't fit in 64 bits, with its sign, is a damaged line. So
   is an ink whose x or y doesn't fit in 32.
 - The message for an unknown line within a wafer names the four kinds of line that may stand there.

@@ -241,7 +241,7 @@ whether the map and the dies that C passes are the prober's real ones.
   tests would never finish if it grew in step with them.
 - **This page:** its commands, its C examples and its sample recording are run, and the header may list
   no claim as unproved. The first example has no stuck site, so its release and retest are only
-  compiled. The second is run with memory running out at each allocation, and may leave none behind.
+  compiled. The second is run with memory running out at each allocation, and mustn't leak.
 
 model.tests also compares the counter with a plain log of dies. Nothing tests the replay when memory
 runs out, or when a map has more than 2,147,483,647 rows or columns.
