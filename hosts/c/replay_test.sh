@@ -586,6 +586,113 @@ touchdown 1,0,0 -
 release 0
 END
 
+# A pass on retest ends a stuck site's own streak, and those fails stand.
+check_notched "\
+wafer 1
+  touchdown 2: site 0 stuck
+  touchdown 2: site 1 stuck
+  release: site 0: took back 2
+  touchdown 3: site 1 no longer stuck
+  release: site 1: refused: not stuck
+  accepted: 3
+  bin 0: 2
+  bin 1: 1
+  site 0: 0 passed, 0 failed, too few dies to judge
+  site 1: 1 passed, 2 failed, too few dies to judge
+  awaiting retest: (1, 0)" <<END
+touchdown 0,0,0 0,1,0
+touchdown 1,0,0 1,1,0
+release 0
+touchdown - 0,0,1
+release 1
+END
+
+# Fails on retest raise the skew flag, and make no site stuck.
+check_notched "\
+wafer 1
+  touchdown 4: site 0 stuck
+  release: site 0: took back 2
+  touchdown 6: skew flag up, site 0 high, site 1 low
+  accepted: 4
+  bin 0: 2
+  bin 1: 2
+  site 0: 2 passed, 0 failed, high
+  site 1: 0 passed, 2 failed, low" <<END
+touchdown 0,0,1 -
+touchdown 1,0,1 -
+touchdown 2,0,0 -
+touchdown 3,0,0 -
+release 0
+touchdown - 2,0,0
+touchdown - 3,0,0
+END
+
+# Two sites name one waiting die at once. The lower site's result is its retest, unless it's refused.
+check_notched "\
+wafer 1
+  touchdown 2: site 0 stuck
+  release: site 0: took back 2
+  touchdown 3: site 1: refused (0, 0) in bin 1: already counted
+  touchdown 4: site 0: refused (1, 0) in bin 5: unknown bin
+  accepted: 2
+  bin 0: 1
+  bin 1: 1
+  site 0: 0 passed, 1 failed, too few dies to judge
+  site 1: 1 passed, 0 failed, too few dies to judge" <<END
+touchdown 0,0,0 -
+touchdown 1,0,0 -
+release 0
+touchdown 0,0,0 0,0,1
+touchdown 1,0,5 1,0,1
+END
+
+# Site 2 turns high while the flag is up, and its touchdown prints nothing.
+check 0 "\
+wafer 1
+  touchdown 1: skew flag up, site 0 low, site 1 high
+  accepted: 3
+  bin 0: 1
+  bin 1: 2
+  site 0: 0 passed, 1 failed, low
+  site 1: 1 passed, 0 failed, high
+  site 2: 1 passed, 0 failed, high" "" <<END
+sites 3
+bins FP
+skew 4000 1
+origin 0 0
+row oooooooo
+wafer
+touchdown 0,0,0 1,0,1 -
+touchdown - - 2,0,1
+END
+
+# A map may have no dies. Every position is then off it.
+check 0 "\
+wafer 1
+  ink: refused (0, 0): off the map
+  touchdown 1: site 0: refused (0, 0) in bin 1: off the map
+  accepted: 0
+  site 0: 0 passed, 0 failed, too few dies to judge
+  site 1: 0 passed, 0 failed, too few dies to judge" "" <<END
+sites 2
+bins FP
+skew 5000 2
+origin -1 0
+row ..
+wafer
+ink 0,0
+touchdown 0,0,1 -
+END
+
+# A setup with no wafer prints nothing.
+check 0 "" "" <<END
+sites 2
+bins FP
+skew 5000 2
+origin -1 0
+row ..
+END
+
 # A damaged touchdown stops the replay, and its wafer gets no totals.
 bad_touchdown() { printf "${setup}wafer\n$1\n" | check 1 "wafer 1" "run:8: $2"; }
 bad_touchdown 'touchdown 0,0,1' "the line has too few words"
