@@ -17,13 +17,15 @@ compile library_test hosts/c/library_test.c \
   -Wl,--wrap=malloc,--wrap=calloc,--wrap=realloc,--wrap=free
 $dist/library_test
 
+test_replay() {
+  for script in hosts/c/replay_tests/*_test.sh; do "$script" "$1"; done
+}
+
 compile replay hosts/c/replay.c hosts/c/recording.c
-hosts/c/replay_test.sh $dist/replay
-hosts/c/skew_test.sh $dist/replay
+test_replay $dist/replay
 
 # A read past the end of a table, or a leak, seldom shows in the report. The sanitizers catch those.
 # Their library is linked statically since some of the tests preload another.
 compile checked_replay hosts/c/replay.c hosts/c/recording.c $dist/touchdown_rt.c -pthread \
   -fsanitize=address,undefined -fno-sanitize-recover=all -static-libasan -no-pie
-hosts/c/replay_test.sh $dist/checked_replay
-hosts/c/skew_test.sh $dist/checked_replay
+test_replay $dist/checked_replay

@@ -1,29 +1,8 @@
 #!/bin/sh
 # Tests the replay program that's named by its argument. It starts in the project's folder.
 set -eu
-
-replay=$1
-work=$(mktemp -d)
-trap 'rm -r "$work"' EXIT
-
-# Prints the text with a newline at its end, or nothing if it's empty.
-as_lines() { [ -z "$1" ] || printf '%s\n' "$1"; }
-
-# Takes the status, output and error message to expect, and then the command to run.
-check_command() {
-  { echo "status $1"; as_lines "$2"; echo "errors:"; as_lines "$3"; } >"$work/expected"
-  shift 3
-  status=0
-  "$@" >"$work/out" 2>"$work/error" || status=$?
-  { echo "status $status"; cat "$work/out"; echo "errors:"; sed "s|^$work/||" "$work/error"; } |
-    diff -u "$work/expected" - >&2
-}
-
-# Replays the recording on standard input, and expects this status, output and error message.
-check() {
-  cat >"$work/run"
-  check_command "$@" "$replay" "$work/run"
-}
+. hosts/c/replay_tests/checks.sh
+. hosts/c/replay_tests/session.sh
 
 check 0 "$(cat recordings/stuck_needle.expected)" "" <recordings/stuck_needle.txt
 check 0 "$(cat recordings/retest.expected)" "" <recordings/retest.txt
@@ -751,84 +730,22 @@ printf '# needle cleaned\r\ntouchdown 0,0,1 1,0,1\n' | check_notched "$two_passe
 # If every line ends that way, the carriage return is blamed, and not the lack of a newline.
 printf "# Lot 7\n$setup" | tr '\n' '\r' | check 1 "" "run:1: $hidden_text"
 
-# A recording with every kind of line. After each, marked by >, is what it adds to the report.
-cat >"$work/session" <<END
-sites 2
-bins FPFFFFFFFFFFF
-skew 5000 1
-stuck 1
-origin -1 10
-row oo.
-row .oo
-
-wafer
->wafer 1
-touchdown 0,10,1 -1,10,12
->  touchdown 1: site 1 stuck
->  touchdown 1: skew flag up, site 0 high, site 1 low
-# A retest
-touchdown - 0,10,10$(printf '\r')
->  touchdown 2: site 1: refused (0, 10) in bin 10: already counted
-release 10
->  release: site 10: refused: no such site
-release 1
->  release: site 1: took back 1
->  release: skew flag down
-ink 1,11
-ink 1,10
->  ink: refused (1, 10): off the map
-touchdown - 0,11,12
->  touchdown 3: site 1 stuck
->  touchdown 3: skew flag up, site 0 high, site 1 low
-wafer
->  accepted: 2
->  inked: 1
->  bin 1: 1
->  bin 12: 1
->  site 0: 1 passed, 0 failed, high
->  site 1: 0 passed, 1 failed, low
->  awaiting retest: (-1, 10)
->wafer 2
-touchdown 1,11,11 -1,11,12
->  touchdown 1: site 1: refused (-1, 11) in bin 12: off the map
->  touchdown 1: site 0 stuck
-END
-grep -v '^>' "$work/session" >"$work/whole"
-
-# Runs a command for each byte of that recording, with the byte's `offset`, `line` and `column`. All
-# but the line count from 0. `report_so_far` is what the lines above it print.
-for_each_byte() {
-  offset=0 line=0
-  : >"$work/printed"
-  while IFS= read -r text; do
-    case $text in '>'*) echo "${text#>}" >>"$work/printed" && continue ;; esac
-    line=$((line + 1))
-    report_so_far=$(cat "$work/printed")
-    for column in $(seq 0 ${#text}); do
-      "$1" </dev/null
-      offset=$((offset + 1))
-    done
-  done <"$work/session"
-  [ $offset -eq "$(wc -c <"$work/whole")" ]
-}
-
-# Wherever a line is cut, the report has only what whole lines say, and the replay names that line.
+# Wherever the session is cut, the report has only what whole lines say, and the cut line is named.
 cut_here() {
   [ $column -gt 0 ] || return 0
-  head -c $offset "$work/whole" | check 1 "$report_so_far" "run:$line: $cut_off"
+  session | head -c $offset | check 1 "$report_so_far" "run:$line: $cut_off"
 }
 for_each_byte cut_here
 
-# These replay that recording as edited by sed. It either reads as before, or stops with this message.
-"$replay" "$work/whole" >"$work/report"
+# These replay the session as edited by sed. It either reads as before, or stops with this message.
 without_report() { "$@" >/dev/null; }
-reads_the_same() { sed "$1" "$work/whole" | check 0 "$(cat "$work/report")" ""; }
+reads_the_same() { session | sed "$1" | check 0 "$session_report" ""; }
 is_damaged() {
-  sed "$1" "$work/whole" >"$work/run"
+  session | sed "$1" >"$work/run"
   check_command 1 "" "$2" without_report "$replay" "$work/run"
 }
-line_at() { sed -n "$1p" "$work/whole"; }
-last_line=$(wc -l <"$work/whole")
+line_at() { session | sed -n "$1p"; }
+last_line=$(session | wc -l)
 
 # Wherever a lone carriage return stands for a newline, the line after it is either read or reported.
 for line in $(seq $((last_line - 1))); do
@@ -885,42 +802,4 @@ line=0
 for missing in "a 'sites'" "a 'bins'" "a 'skew'" "an 'origin'" "a 'row'" "a 'wafer'"; do
   line=$((line + 1))
   bad_setup "${line}s/.*/other/" "run:$line: expected $missing line"
-done
-
-# It takes exactly one argument.
-demo=recordings/stuck_needle.txt
-check_command 2 "" "usage: replay RECORDING" "$replay"
-check_command 2 "" "usage: replay RECORDING" "$replay" $demo $demo
-
-# A recording that can't be opened or read doesn't pass for an empty one.
-check_command 1 "" "missing: No such file or directory" "$replay" "$work/missing"
-check_command 1 "" "recordings: Is a directory" "$replay" recordings
-
-# A report that's lost is a failure. With a buffer of one line, no write is left to fail at the end.
-to_full_disk() { "$@" >/dev/full; }
-no_space="can't write the report: No space left on device"
-check_command 1 "" "$no_space" to_full_disk "$replay" $demo
-check_command 1 "" "$no_space" to_full_disk stdbuf -oL "$replay" $demo
-
-# Replays the recording in $work/whole, with one of the failures that failing_io.c offers.
-cc -Wall -Wextra -Werror -shared -fPIC hosts/c/failing_io.c -o "$work/failing_io.so"
-with_failure() { env "$1" LD_PRELOAD="$work/failing_io.so" "$replay" "$work/whole"; }
-cant_read="whole: Input/output error"
-cant_write="can't write the report: Input/output error"
-
-# A failure in the middle of a line is reported for what it is, though later calls would work.
-check_command 1 "" "$cant_read" with_failure FAIL_READ_AT=3
-check_command 1 "wafer 1" "$cant_write" with_failure FAIL_WRITE_AT=20
-
-# Whichever read fails, the replay gives its cause, and reports only the lines above it.
-fail_read_here() {
-  check_command 1 "$report_so_far" "$cant_read" with_failure FAIL_READ_AT=$offset
-}
-for_each_byte fail_read_here
-
-# Whichever write fails, the replay gives its cause, and the report stops there and has no hole.
-for written in $(seq 0 $(($(wc -l <"$work/report") - 1))); do
-  head -n $written "$work/report" >"$work/start"
-  check_command 1 "$(cat "$work/start")" "$cant_write" \
-    with_failure FAIL_WRITE_AT=$(($(wc -c <"$work/start")))
 done

@@ -1,12 +1,9 @@
 #!/bin/sh
-# Tests that the replay which is named by its argument says just what it should about skew, on drawn
-# runs. A run is replayed as a lot whose first wafer has none of its steps, and whose others each have
-# one more. So their totals give every site's standing before and after each step.
+# Tests that the replay says just what it should about skew, on drawn runs. A run is replayed as a lot
+# whose first wafer has none of its steps, and whose others each have one more. So their totals give
+# every site's standing before and after each step.
 set -eu
-
-replay=$1
-work=$(mktemp -d)
-trap 'rm -r "$work"' EXIT
+. hosts/c/replay_tests/checks.sh
 
 # Prints the lot for this seed. It has its own random numbers, so that every awk draws the same.
 draw_lot() {

@@ -1,4 +1,4 @@
-// The replay's tests preload this to make one read or one write fail, with EIO.
+// io_test.sh preloads this to make one read or one write fail, with EIO.
 // FAIL_READ_AT is the offset of a byte in the recording, and FAIL_WRITE_AT of one in the report.
 #define _GNU_SOURCE
 #include <errno.h>
