@@ -23,3 +23,17 @@ check() {
   cat >"$work/run"
   check_command "$@" "$replay" "$work/run"
 }
+
+# Prints the setup that most cases start from, as edited by sed if there's an argument. Its dies run
+# from (0, 0) to (3, 0), and from (-1, 1) to (3, 1).
+usual_setup() {
+  sed "${1:-}" <<END
+sites 2
+bins FP
+skew 5000 2
+stuck 2
+origin -1 0
+row .oooo
+row ooooo
+END
+}

@@ -1,14 +1,12 @@
 #!/bin/sh
-# Tests the replay program that's named by its argument. It starts in the project's folder.
+# Tests what the replay reports of recordings that are whole.
 set -eu
 . hosts/c/replay_tests/checks.sh
-. hosts/c/replay_tests/session.sh
 
 check 0 "$(cat recordings/stuck_needle.expected)" "" <recordings/stuck_needle.txt
 check 0 "$(cat recordings/retest.expected)" "" <recordings/retest.txt
 
 setup='sites 2\nbins FP\nskew 5000 1\norigin 0 0\nrow ooo\nrow oo.\n'
-not_64_bits="expected a number from -9223372036854775808 to 9223372036854775807"
 
 # The flag rises and drops, a wafer is empty, and the lines end in CR LF.
 printf "${setup}wafer\ntouchdown 0,0,1 1,0,0\ntouchdown - 2,0,1\nwafer\n" |
@@ -671,135 +669,3 @@ skew 5000 2
 origin -1 0
 row ..
 END
-
-# A damaged touchdown stops the replay, and its wafer gets no totals.
-bad_touchdown() { printf "${setup}wafer\n$1\n" | check 1 "wafer 1" "run:8: $2"; }
-bad_touchdown 'touchdown 0,0,1' "the line has too few words"
-bad_touchdown 'touchdown 9,9,1 - -' "the line has too many words"
-bad_touchdown 'touchdown 0,0 -' "expected x,y,bin or -"
-bad_touchdown 'touchdown 0,0,1 -\000 -' "the line has a zero byte"
-for unknown in 'touchdwn 0,0,1 -' wafers 'inks 0,0'; do
-  bad_touchdown "$unknown" "expected a 'touchdown', 'release', 'ink' or 'wafer' line"
-done
-for die in 4294967296,0,1 2147483648,0,1 0,-2147483649,1 0,0,4294967297 0x0,0,1 0,,1 0,0,1,1 \
-  0,0,1x; do
-  bad_touchdown "touchdown $die -" "expected a number from -2147483648 to 2147483647"
-done
-
-# So does a damaged release.
-bad_touchdown 'release' "the line has too few words"
-bad_touchdown 'release 0 1' "the line has too many words"
-bad_touchdown 'release x' "$not_64_bits"
-bad_touchdown 'release 9223372036854775808' "$not_64_bits"
-
-# So does a damaged ink, even one that would have been refused.
-bad_touchdown 'ink' "the line has too few words"
-bad_touchdown 'ink 1,0 2,0' "the line has too many words"
-bad_touchdown 'ink 9,9 2,0' "the line has too many words"
-bad_touchdown 'ink 1' "expected x,y"
-bad_touchdown 'ink -' "expected x,y"
-for position in 1,0,0 2147483648,0 0,-2147483649 1, ,0; do
-  bad_touchdown "ink $position" "expected a number from -2147483648 to 2147483647"
-done
-
-# The wafers before the damage keep their totals. Blank lines and comments count as lines.
-printf "$setup$stuck_wafer\n# Next\nwafer\ntouchdown 0,0\n" | check 1 "\
-wafer 1
-$stuck_report
-wafer 2" "run:12: expected x,y,bin or -"
-
-# A die in failing bin 12 isn't taken for one in bin 1, or for none, when its line is cut short.
-cut_off="the line has no newline, so the recording may be cut off"
-for rest_of_die in -1,0,1 -; do
-  printf "sites 2\nbins FPFFFFFFFFFFF\nskew 5000 1\norigin -1 0\nrow oo\nwafer\ntouchdown 0,0,1 %s" \
-    $rest_of_die | check 1 "wafer 1" "run:7: $cut_off"
-done
-
-# A touchdown isn't lost in a comment that ends in a lone carriage return. With a newline, it's read.
-hidden_text="the comment goes on after a carriage return, which doesn't end a line"
-printf "$notched_start# needle cleaned\rtouchdown 0,0,1 1,0,1\n" |
-  check 1 "wafer 1" "run:9: $hidden_text"
-two_passes="\
-wafer 1
-  accepted: 2
-  bin 1: 2
-  site 0: 1 passed, 0 failed, too few dies to judge
-  site 1: 1 passed, 0 failed, too few dies to judge"
-printf '# needle cleaned\r\ntouchdown 0,0,1 1,0,1\n' | check_notched "$two_passes"
-
-# If every line ends that way, the carriage return is blamed, and not the lack of a newline.
-printf "# Lot 7\n$setup" | tr '\n' '\r' | check 1 "" "run:1: $hidden_text"
-
-# Wherever the session is cut, the report has only what whole lines say, and the cut line is named.
-cut_here() {
-  [ $column -gt 0 ] || return 0
-  session | head -c $offset | check 1 "$report_so_far" "run:$line: $cut_off"
-}
-for_each_byte cut_here
-
-# These replay the session as edited by sed. It either reads as before, or stops with this message.
-without_report() { "$@" >/dev/null; }
-reads_the_same() { session | sed "$1" | check 0 "$session_report" ""; }
-is_damaged() {
-  session | sed "$1" >"$work/run"
-  check_command 1 "" "$2" without_report "$replay" "$work/run"
-}
-line_at() { session | sed -n "$1p"; }
-last_line=$(session | wc -l)
-
-# Wherever a lone carriage return stands for a newline, the line after it is either read or reported.
-for line in $(seq $((last_line - 1))); do
-  join="$line{N;s/\n/\r/}"
-  case $(line_at $line)'|'$(line_at $((line + 1))) in
-    '|'* | *'|') reads_the_same "$join" ;;
-    '#'*) is_damaged "$join" "run:$line: $hidden_text" ;;
-    *) is_damaged "$join" "run:$line: the line has too many words" ;;
-  esac
-done
-
-# No comment hides any line, and one that hides nothing is skipped wherever it stands.
-for line in $(seq $last_line); do
-  for comment in '#\r' '#a\r' ' \t# a b \r \t' '# a\r\r' '\r# a\r' '# a\r# b\r'; do
-    [ -z "$(line_at $line)" ] || is_damaged "${line}s/^/$comment/" "run:$line: $hidden_text"
-  done
-  for comment in '#\r' '# a\r \t\r' '\r# a'; do reads_the_same "${line}s/^/$comment\n/"; done
-done
-
-# Each of these edits one line of the setup.
-bad_setup() { printf "$setup" | sed "$1" | check 1 "" "$2"; }
-bad_setup 's/sites 2/sites 65538/' "run:1: expected a number from 1 to 65535"
-bad_setup 's/sites 2/sites 0/' "run:1: expected a number from 1 to 65535"
-bad_setup 's/FP/FX/' "run:2: expected P or F for each bin"
-bad_setup 's/FP/F P/' "run:2: the line has too many words"
-bad_setup '/skew/d' "run:3: expected a 'skew' line"
-bad_setup 's/5000/10001/' "run: skew needs a gap up to 10000, and a sample of 1 or more"
-bad_setup 's/5000 1/5000 0/' "run: skew needs a gap up to 10000, and a sample of 1 or more"
-for skew in '-1 1' '5000 -1' '5000 9223372036854775808'; do
-  bad_setup "s/5000 1/$skew/" "run:3: expected a number from 0 to 9223372036854775807"
-done
-bad_setup '3a stuck -1' "run: stuck needs a limit of 0 or more"
-bad_setup '3a stuck' "run:4: the line has too few words"
-bad_setup '3a stuck 2 2' "run:4: the line has too many words"
-for limit in x 1.5 9223372036854775808; do
-  bad_setup "3a stuck $limit" "run:4: $not_64_bits"
-done
-bad_setup '2a stuck 2' "run:3: expected a 'skew' line"
-bad_setup '3a stuck 2\nstuck 2' "run:5: expected an 'origin' line"
-bad_setup '4a stuck 2' "run:5: expected a 'row' line"
-bad_setup 's/origin 0 0/origin 0/' "run:4: the line has too few words"
-bad_setup '/row/d' "run:4: expected a 'row' line"
-bad_setup 's/oo\./oo/' "run:6: the rows differ in length"
-bad_setup 's/oo\./oo.o/' "run:6: the rows differ in length"
-bad_setup 's/oo\./oo. o/' "run:6: the line has too many words"
-bad_setup 's/oo\./oox/' "run:6: expected o or . for each position"
-bad_setup 's/row oo\./touchdown - -/' "run:6: expected a 'wafer' line"
-bad_setup 's/row oo\./release 0/' "run:6: expected a 'wafer' line"
-bad_setup 's/row oo\./ink 0,0/' "run:6: expected a 'wafer' line"
-check 1 "" "run:0: expected a 'sites' line" </dev/null
-
-# Whichever line is missing, the message names it, with the right article.
-line=0
-for missing in "a 'sites'" "a 'bins'" "a 'skew'" "an 'origin'" "a 'row'" "a 'wafer'"; do
-  line=$((line + 1))
-  bad_setup "${line}s/.*/other/" "run:$line: expected $missing line"
-done
