@@ -3,13 +3,16 @@
 set -eu
 . hosts/c/replay_tests/checks.sh
 
+# Takes an edit to the usual setup, and the report to expect. The first wafer's steps, and any wafers
+# after it, are on standard input.
+check_steps() { { usual_setup "$1"; echo wafer; cat; } | check 0 "$2" ""; }
+
+# The sample recordings give their sample reports.
 check 0 "$(cat recordings/stuck_needle.expected)" "" <recordings/stuck_needle.txt
 check 0 "$(cat recordings/retest.expected)" "" <recordings/retest.txt
 
-setup='sites 2\nbins FP\nskew 5000 1\norigin 0 0\nrow ooo\nrow oo.\n'
-
 # The flag rises and drops, a wafer is empty, and the lines end in CR LF.
-printf "${setup}wafer\ntouchdown 0,0,1 1,0,0\ntouchdown - 2,0,1\nwafer\n" |
+{ usual_setup 's/5000 2/5000 1/'; printf 'wafer\ntouchdown 0,0,1 1,0,0\ntouchdown - 2,0,1\nwafer\n'; } |
   sed 's/$/\r/' | check 0 "\
 wafer 1
   touchdown 1: skew flag up, site 0 high, site 1 low
@@ -24,20 +27,26 @@ wafer 2
   site 0: 0 passed, 0 failed, too few dies to judge
   site 1: 0 passed, 0 failed, too few dies to judge" ""
 
-# A needle that stays stuck raises the flag again on the next wafer.
-stuck_wafer='wafer\ntouchdown 0,0,0 1,0,1\n'
-stuck_report="\
+# A site that's low again on the next wafer raises the flag again.
+check_steps 's/5000 2/5000 1/' "\
+wafer 1
   touchdown 1: skew flag up, site 0 low, site 1 high
   accepted: 2
   bin 0: 1
   bin 1: 1
   site 0: 0 passed, 1 failed, low
-  site 1: 1 passed, 0 failed, high"
-printf "$setup$stuck_wafer$stuck_wafer" | check 0 "\
-wafer 1
-$stuck_report
+  site 1: 1 passed, 0 failed, high
 wafer 2
-$stuck_report" ""
+  touchdown 1: skew flag up, site 0 low, site 1 high
+  accepted: 2
+  bin 0: 1
+  bin 1: 1
+  site 0: 0 passed, 1 failed, low
+  site 1: 1 passed, 0 failed, high" <<END
+touchdown 0,0,0 1,0,1
+wafer
+touchdown 0,0,0 1,0,1
+END
 
 # The map has no symmetry, and its origin's x and y differ. So if it's shifted, flipped or turned,
 # other dies are refused. The first four reports are its dies, and the rest are just beside them.
@@ -119,7 +128,7 @@ $(seq -f '  site %.0f: 2 passed, 0 failed, in line' 0 65533)
 
 # Refusals come first, then the sites that change by rising site, and then the flag. A site that stays
 # stuck isn't named again, unless it's on the next wafer.
-check 0 "\
+check_steps 's/sites 2/sites 3/; s/5000 2/2500 1/; s/stuck 2/stuck 1/' "\
 wafer 1
   touchdown 1: site 1 stuck
   touchdown 2: site 2: refused (9, 9) in bin 1: off the map
@@ -140,14 +149,7 @@ wafer 2
   bin 1: 1
   site 0: 1 passed, 1 failed, too few dies to judge
   site 1: 0 passed, 0 failed, too few dies to judge
-  site 2: 0 passed, 0 failed, too few dies to judge" "" <<END
-sites 3
-bins FP
-skew 2500 1
-stuck 1
-origin 0 0
-row oooo
-wafer
+  site 2: 0 passed, 0 failed, too few dies to judge" <<END
 touchdown - 0,0,0 -
 touchdown 1,0,0 2,0,1 9,9,1
 touchdown 3,0,0 - -
@@ -157,8 +159,7 @@ touchdown 1,0,1 - -
 END
 
 # The skew moves from site 0 to site 1, and the flag never drops.
-three_sites='sites 3\nbins FP\nskew 4000 1\norigin 0 0\nrow oooooooo\nwafer'
-check 0 "\
+check_steps 's/sites 2/sites 3/; s/5000 2/4000 1/; /stuck/d' "\
 wafer 1
   touchdown 1: skew flag up, site 0 low, site 1 high, site 2 high
   touchdown 3: skew flag still up, site 1 low, site 2 high
@@ -167,15 +168,14 @@ wafer 1
   bin 1: 5
   site 0: 1 passed, 1 failed, in line
   site 1: 1 passed, 2 failed, low
-  site 2: 3 passed, 0 failed, high" "" <<END
-$(printf "$three_sites")
+  site 2: 3 passed, 0 failed, high" <<END
 touchdown 0,0,0 1,0,1 2,0,1
-touchdown - 3,0,0 4,0,1
-touchdown 5,0,1 6,0,0 7,0,1
+touchdown - 3,0,0 0,1,1
+touchdown 1,1,1 2,1,0 3,1,1
 END
 
 # Site 1 is low, comes back in line, and is made low again by a release.
-check 0 "\
+check_steps 's/sites 2/sites 3/; s/5000 2/4000 1/' "\
 wafer 1
   touchdown 1: skew flag up, site 0 low, site 1 low, site 2 high
   touchdown 2: site 0 stuck
@@ -187,19 +187,14 @@ wafer 1
   site 0: 0 passed, 0 failed, too few dies to judge
   site 1: 1 passed, 1 failed, low
   site 2: 2 passed, 0 failed, high
-  awaiting retest: (0, 0) (3, 0)" "" <<END
-$(printf "$three_sites" | sed '3a stuck 2')
+  awaiting retest: (0, 0) (3, 0)" <<END
 touchdown 0,0,0 1,0,0 2,0,1
-touchdown 3,0,0 4,0,1 5,0,1
+touchdown 3,0,0 0,1,1 1,1,1
 release 0
 END
 
-# Replays the steps on standard input, after this start as edited by sed, and expects this report.
-retest_start='sites 2\nbins FPF\nskew 5000 2\nstuck 2\norigin 0 0\nrow ooooo\nrow ooooo\nwafer\n'
-check_steps() { { printf "$retest_start" | sed "$1"; cat; } | check 0 "$2" ""; }
-
 # A streak longer than the limit is taken back from two bins, and part of it is retested.
-check_steps '' "\
+check_steps 's/FP/FPF/' "\
 wafer 1
   touchdown 3: site 1 stuck
   touchdown 3: skew flag up, site 0 high, site 1 low
@@ -222,7 +217,7 @@ touchdown - 1,1,1
 END
 
 # Idle sites and refused dies leave a streak alone. A pass ends it, and its fails stand.
-check_steps '' "\
+check_steps 's/FP/FPF/' "\
 wafer 1
   touchdown 3: site 0: refused (9, 9) in bin 1: off the map
   touchdown 4: site 0: refused (1, 0) in bin 7: unknown bin
@@ -254,30 +249,30 @@ END
 
 # A die that fails its retest at a stuck site isn't taken back with the streak. A refused retest goes
 # on waiting. The next wafer starts clean.
-check_steps '' "\
+check_steps 's/FP/FPF/' "\
 wafer 1
   touchdown 2: site 0 stuck
   touchdown 2: site 1 stuck
   release: site 1: took back 2
   release: site 1: refused: not stuck
-  touchdown 3: site 1: refused (3, 1) in bin 9: unknown bin
+  touchdown 3: site 1: refused (2, 1) in bin 9: unknown bin
   release: site 0: took back 2
   accepted: 1
   bin 0: 1
   site 0: 0 passed, 1 failed, too few dies to judge
   site 1: 0 passed, 0 failed, too few dies to judge
-  awaiting retest: (2, 0) (3, 1) (4, 1)
+  awaiting retest: (2, 0) (2, 1) (3, 1)
 wafer 2
   release: site 0: refused: not stuck
   accepted: 1
   bin 0: 1
   site 0: 0 passed, 1 failed, too few dies to judge
   site 1: 0 passed, 0 failed, too few dies to judge" <<END
-touchdown 4,1,0 3,1,2
+touchdown 3,1,0 2,1,2
 touchdown 2,0,0 1,0,0
 release 1
 release 1
-touchdown 1,0,0 3,1,9
+touchdown 1,0,0 2,1,9
 release 0
 wafer
 touchdown 1,0,0 -
@@ -305,7 +300,7 @@ release 0
 END
 
 # A die that two sites name at once joins only the lower site's streak.
-check_steps 's/stuck 2/stuck 1/' "\
+check_steps 's/FP/FPF/; s/stuck 2/stuck 1/' "\
 wafer 1
   touchdown 1: site 1: refused (0, 0) in bin 0: already counted
   touchdown 1: site 0 stuck
@@ -386,12 +381,8 @@ touchdown $(seq -s ' ' -f '%.0f,-7,0' 0 65534)
 release 65534
 END
 
-# Replays the steps on standard input, on a map whose first position is empty, and expects this report.
-notched_start='sites 2\nbins FP\nskew 5000 2\nstuck 2\norigin -1 0\nrow .oooo\nrow ooooo\nwafer\n'
-check_notched() { { printf "$notched_start"; cat; } | check 0 "$1" ""; }
-
 # Two scratched dies fail, and site 0 is neither stuck nor low.
-check_notched "\
+check_steps '' "\
 wafer 1
   touchdown 2: site 0: refused (1, 0) in bin 0: inked
   touchdown 3: site 0: refused (2, 0) in bin 0: inked
@@ -409,7 +400,7 @@ touchdown 3,0,1 3,1,1
 END
 
 # Inks that miss, an ink made twice, and an inked die in a passing bin and in an unknown one.
-check_notched "\
+check_steps '' "\
 wafer 1
   ink: refused (-1, 0): off the map
   ink: refused (4, 1): off the map
@@ -430,7 +421,7 @@ touchdown -1,0,1 0,0,1
 END
 
 # A die is inked ahead of the card. A streak runs on past it, and the release leaves it inked.
-check_notched "\
+check_steps '' "\
 wafer 1
   touchdown 2: site 0: refused (1, 0) in bin 1: inked
   touchdown 3: site 0 stuck
@@ -451,7 +442,7 @@ touchdown 0,0,1 1,0,1
 END
 
 # The next wafer has no ink.
-check_notched "\
+check_steps '' "\
 wafer 1
   accepted: 0
   inked: 2
@@ -470,7 +461,7 @@ touchdown 0,0,1 3,1,0
 END
 
 # It's too late to ink a die that has been accepted. It stays counted, or can still be retested.
-check_notched "\
+check_steps '' "\
 wafer 1
   touchdown 2: site 0 stuck
   ink: refused (0, 1): already counted
@@ -494,7 +485,7 @@ touchdown 0,0,1 -
 END
 
 # An ink's coordinates are read in full, and one that's 65,536 away isn't taken for a die on the map.
-check_notched "\
+check_steps '' "\
 wafer 1
   ink: refused (-2147483648, 2147483647): off the map
   ink: refused (65536, 0): off the map
@@ -508,7 +499,7 @@ ink 0,65536
 END
 
 # Two dies fail again on retest, and those fails stand.
-check_notched "\
+check_steps '' "\
 wafer 1
   touchdown 2: site 0 stuck
   release: site 0: took back 2
@@ -527,7 +518,7 @@ END
 
 # A streak runs on past a fail on retest, and its release leaves that fail counted. A pass on retest
 # ends a streak. On the next wafer the same dies can be taken back.
-check_notched "\
+check_steps '' "\
 wafer 1
   touchdown 2: site 0 stuck
   release: site 0: took back 2
@@ -564,7 +555,7 @@ release 0
 END
 
 # A pass on retest ends a stuck site's own streak, and those fails stand.
-check_notched "\
+check_steps '' "\
 wafer 1
   touchdown 2: site 0 stuck
   touchdown 2: site 1 stuck
@@ -585,7 +576,7 @@ release 1
 END
 
 # Fails on retest raise the skew flag, and make no site stuck.
-check_notched "\
+check_steps '' "\
 wafer 1
   touchdown 4: site 0 stuck
   release: site 0: took back 2
@@ -605,7 +596,7 @@ touchdown - 3,0,0
 END
 
 # Two sites name one waiting die at once. The lower site's result is its retest, unless it's refused.
-check_notched "\
+check_steps '' "\
 wafer 1
   touchdown 2: site 0 stuck
   release: site 0: took back 2
