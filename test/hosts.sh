@@ -13,7 +13,7 @@ compile() {
   cc -std=gnu11 -O2 -Wall -Wextra -Werror -iquote $dist "$@" $dist/libtouchdown.a -o $dist/$program
 }
 
-compile library_test hosts/c/library_test.c \
+compile library_test hosts/c/library_test.c hosts/c/counted_heap.c \
   -Wl,--wrap=malloc,--wrap=calloc,--wrap=realloc,--wrap=free
 $dist/library_test
 

@@ -52,7 +52,7 @@ output=$(./example)
 
 # Wherever memory runs out, that example learns of it, carries on and leaves nothing behind. Each run
 # has one more allocation than the last, until it has enough.
-build_example 2 "hosts/c/failing_heap.c -Wl,--wrap=malloc,--wrap=calloc,--wrap=realloc,--wrap=free"
+build_example 2 "hosts/c/counted_heap.c -Wl,--wrap=malloc,--wrap=calloc,--wrap=realloc,--wrap=free"
 for allocations in $(seq 0 20); do
   output=$(GOOD_ALLOCATIONS=$allocations ./example)
   [ "$output" != "$counted" ] || break

@@ -1,4 +1,4 @@
-// Tests the library as C sees it. The linker's --wrap sends its use of the heap through this file.
+// Tests the library as C sees it.
 #include <signal.h>
 #include <stdio.h>
 #include <stdlib.h>
@@ -7,6 +7,7 @@
 #include <sys/wait.h>
 #include <unistd.h>
 
+#include "counted_heap.h"
 #include "touchdown.h"
 
 // Without this, a thread's first touchdown could allocate in the library's runtime.
@@ -42,41 +43,7 @@
 static void expect(bool holds, const char *condition, int line) {
   if (holds) return;
   fprintf(stderr, "library_test.c:%d: failed: %s\n", line, condition);
-  exit(1);
-}
-
-// These are volatile since the compiler assumes that malloc and free change no variable.
-static volatile long heap_calls, live_blocks;
-static volatile bool is_heap_full;
-
-void *__real_malloc(size_t size);
-void *__real_calloc(size_t count, size_t size);
-void *__real_realloc(void *block, size_t size);
-void __real_free(void *block);
-
-static void note_heap_call(int new_blocks) {
-  heap_calls++;
-  live_blocks += new_blocks;
-}
-
-void *__wrap_malloc(size_t size) {
-  note_heap_call(1);
-  return is_heap_full ? NULL : __real_malloc(size);
-}
-
-void *__wrap_calloc(size_t count, size_t size) {
-  note_heap_call(1);
-  return is_heap_full ? NULL : __real_calloc(count, size);
-}
-
-void *__wrap_realloc(void *block, size_t size) {
-  note_heap_call(block ? 0 : 1);
-  return is_heap_full ? NULL : __real_realloc(block, size);
-}
-
-void __wrap_free(void *block) {
-  note_heap_call(block ? -1 : 0);
-  __real_free(block);
+  _Exit(1);  // A plain exit would also report the test's counter as a leak.
 }
 
 enum { FAIL_BIN, PASS_BIN, BIN_COUNT };
@@ -320,7 +287,7 @@ static bool new_counter_aborts(touchdown_Setup setup, bool has_memory) {
   if (child == 0) {
     close(STDERR_FILENO);
     setrlimit(RLIMIT_CORE, &(struct rlimit){0, 0});
-    is_heap_full = !has_memory;
+    if (!has_memory) good_allocations = 0;
     touchdown_Counter_new(&setup);
     _exit(0);
   }
