@@ -10,32 +10,23 @@
 #include "counted_heap.h"
 #include "touchdown.h"
 
-// Without this, a thread's first touchdown could allocate in the library's runtime.
-#ifndef touchdown_stet_finishes_Counter_touchdown
-#error "a touchdown has to return without a panic or any use of the heap"
-#endif
-
-// A control loop makes these calls between touchdowns, so they have to be as safe.
-#if !defined touchdown_stet_finishes_Counter_verdicts ||    \
-    !defined touchdown_stet_finishes_Counter_accepted ||    \
-    !defined touchdown_stet_finishes_Counter_bin_counts ||  \
-    !defined touchdown_stet_finishes_Counter_site_counts || \
-    !defined touchdown_stet_finishes_Counter_is_skewed ||   \
-    !defined touchdown_stet_finishes_Counter_standing ||    \
-    !defined touchdown_stet_finishes_Counter_next_wafer
-#error "reading a counter or starting a wafer has to return without a panic or any use of the heap"
-#endif
-
-#if !defined touchdown_stet_finishes_Counter_release ||       \
+// A control loop makes these calls as it probes a wafer. If one weren't known to finish, its first
+// use on a thread could allocate in the library's runtime.
+#if !defined touchdown_stet_finishes_Counter_touchdown ||     \
+    !defined touchdown_stet_finishes_Counter_release ||       \
+    !defined touchdown_stet_finishes_Counter_ink ||           \
+    !defined touchdown_stet_finishes_Counter_next_wafer ||    \
+    !defined touchdown_stet_finishes_Counter_verdicts ||      \
+    !defined touchdown_stet_finishes_Counter_accepted ||      \
+    !defined touchdown_stet_finishes_Counter_bin_counts ||    \
+    !defined touchdown_stet_finishes_Counter_site_counts ||   \
+    !defined touchdown_stet_finishes_Counter_is_skewed ||     \
+    !defined touchdown_stet_finishes_Counter_standing ||      \
     !defined touchdown_stet_finishes_Counter_streak ||        \
     !defined touchdown_stet_finishes_Counter_waiting_count || \
-    !defined touchdown_stet_finishes_Counter_next_waiting
-#error "a release, or asking about one, has to return without a panic or any use of the heap"
-#endif
-
-#if !defined touchdown_stet_finishes_Counter_ink || \
+    !defined touchdown_stet_finishes_Counter_next_waiting ||  \
     !defined touchdown_stet_finishes_Counter_inked_count
-#error "an ink, or asking about one, has to return without a panic or any use of the heap"
+#error "each call on a counter has to return without a panic or any use of the heap"
 #endif
 
 #define EXPECT(condition) expect(condition, #condition, __LINE__)
@@ -340,27 +331,41 @@ static touchdown_Counter new_huge_counter(uint16_t site_count, int64_t stuck_lim
   return counter;
 }
 
+// How many touchdowns a lap of the wafer took, and the sums of their reports.
+typedef struct {
+  int64_t touchdowns, refused, skewed, with_any_stuck;
+} Lap;
+
+// Reports every die of a huge wafer once, in `bin`, or at the last site in `last_site_bin`.
+static Lap probe_every_die(touchdown_Counter *counter, int32_t bin, int32_t last_site_bin) {
+  static touchdown_DieOrNone dies[UINT16_MAX];
+  size_t site_count = touchdown_Counter_site_counts(counter).size;
+  Lap lap = {0};
+
+  for (int32_t next = 0; next < DIE_COUNT; lap.touchdowns++) {
+    for (size_t site = 0; site < site_count; site++, next++) {
+      int32_t own_bin = site == site_count - 1 ? last_site_bin : bin;
+      dies[site] = next < DIE_COUNT ? die(next % SIDE, next / SIDE, own_bin) : no_die;
+    }
+    touchdown_ReportOrTouchdownProblem result =
+        touchdown_Counter_touchdown(counter, (touchdown_DieOrNoneSlice){dies, site_count});
+    EXPECT(result.kind == touchdown_ReportOrTouchdownProblem_ok);
+    lap.refused += result.ok.refused;
+    lap.skewed += result.ok.is_skewed;
+    lap.with_any_stuck += result.ok.is_any_stuck;
+  }
+  return lap;
+}
+
 // Probes a square wafer of 16.8 million dies twice over. Every die passes but the last site's.
 static void test_a_huge_wafer(uint16_t site_count) {
   touchdown_Counter counter = new_huge_counter(site_count, 0);
-  touchdown_DieOrNone *dies = malloc(site_count * sizeof *dies);
-  EXPECT(dies);
   long calls_after_setup = heap_calls;
 
-  int64_t refused = 0;
-  for (int lap = 0; lap < 2; lap++) {
-    for (int32_t next = 0; next < DIE_COUNT;) {
-      for (int site = 0; site < site_count; site++, next++) {
-        int32_t bin = site == site_count - 1 ? FAIL_BIN : PASS_BIN;
-        dies[site] = next < DIE_COUNT ? die(next % SIDE, next / SIDE, bin) : no_die;
-      }
-      touchdown_ReportOrTouchdownProblem result =
-          touchdown_Counter_touchdown(&counter, (touchdown_DieOrNoneSlice){dies, site_count});
-      EXPECT(result.kind == touchdown_ReportOrTouchdownProblem_ok && result.ok.is_skewed);
-      refused += result.ok.refused;
-    }
-    EXPECT(refused == lap * DIE_COUNT);
-  }
+  Lap first = probe_every_die(&counter, PASS_BIN, FAIL_BIN);
+  EXPECT(first.skewed == first.touchdowns && first.refused == 0);
+  Lap second = probe_every_die(&counter, PASS_BIN, FAIL_BIN);
+  EXPECT(second.skewed == second.touchdowns && second.refused == DIE_COUNT);
 
   touchdown_IntSlice bins = touchdown_Counter_bin_counts(&counter);
   EXPECT(touchdown_Counter_accepted(&counter) == DIE_COUNT);
@@ -370,20 +375,6 @@ static void test_a_huge_wafer(uint16_t site_count) {
   EXPECT(heap_calls == calls_after_setup);
 
   touchdown_drop_Counter(&counter);
-  free(dies);
-}
-
-static void fail_every_die(touchdown_Counter *counter, touchdown_DieOrNone *dies,
-                           uint16_t site_count, bool should_stick) {
-  for (int32_t next = 0; next < DIE_COUNT;) {
-    for (int site = 0; site < site_count; site++, next++) {
-      dies[site] = next < DIE_COUNT ? die(next % SIDE, next / SIDE, FAIL_BIN) : no_die;
-    }
-    touchdown_ReportOrTouchdownProblem result =
-        touchdown_Counter_touchdown(counter, (touchdown_DieOrNoneSlice){dies, site_count});
-    EXPECT(result.kind == touchdown_ReportOrTouchdownProblem_ok);
-    EXPECT(result.ok.is_any_stuck == should_stick);
-  }
 }
 
 // Fails each of 16.8 million dies, releases every site, lists the dies and fails them again. It would
@@ -391,11 +382,10 @@ static void fail_every_die(touchdown_Counter *counter, touchdown_DieOrNone *dies
 // each release or each listed die read the whole map.
 static void test_a_huge_wafer_is_taken_back(uint16_t site_count) {
   touchdown_Counter counter = new_huge_counter(site_count, 1);
-  touchdown_DieOrNone *dies = malloc(site_count * sizeof *dies);
-  EXPECT(dies);
   long calls_after_setup = heap_calls;
 
-  fail_every_die(&counter, dies, site_count, true);
+  Lap first = probe_every_die(&counter, FAIL_BIN, FAIL_BIN);
+  EXPECT(first.with_any_stuck == first.touchdowns);
   for (int site = 0; site < site_count; site++) {
     EXPECT(release(&counter, site) == DIE_COUNT / site_count + (site < DIE_COUNT % site_count));
   }
@@ -409,13 +399,13 @@ static void test_a_huge_wafer_is_taken_back(uint16_t site_count) {
   }
   EXPECT(!touchdown_Counter_next_waiting(&counter, waiting).is_some);
 
-  fail_every_die(&counter, dies, site_count, false);
+  Lap retest = probe_every_die(&counter, FAIL_BIN, FAIL_BIN);
+  EXPECT(retest.with_any_stuck == 0);
   EXPECT(touchdown_Counter_accepted(&counter) == DIE_COUNT);
   EXPECT(touchdown_Counter_waiting_count(&counter) == 0);
   EXPECT(heap_calls == calls_after_setup);
 
   touchdown_drop_Counter(&counter);
-  free(dies);
 }
 
 // Inks each of 16.8 million dies, and then reports it. It would never finish if an ink, or asking how
