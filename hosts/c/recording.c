@@ -189,15 +189,15 @@ bool recording_next_wafer(Recording *recording) {
 
 Step recording_next_step(Recording *recording) {
   if (take_line(recording, "release")) {
-    recording->released_site = parse_number(recording, need_word(recording), INT64_MIN, INT64_MAX);
+    int64_t site = parse_number(recording, need_word(recording), INT64_MIN, INT64_MAX);
     need_end_of_line(recording);
-    return RELEASE;
+    return (Step){.kind = RELEASE, .site = site};
   }
 
   if (take_line(recording, "ink")) {
-    recording->ink = parse_coordinates(recording, need_word(recording));
+    touchdown_Coordinates position = parse_coordinates(recording, need_word(recording));
     need_end_of_line(recording);
-    return INK;
+    return (Step){.kind = INK, .position = position};
   }
 
   if (!take_line(recording, "touchdown")) {
@@ -205,14 +205,14 @@ Step recording_next_step(Recording *recording) {
     if (recording->keyword && strcmp(recording->keyword, "wafer") != 0) {
       refuse(recording, "expected a 'touchdown', 'release', 'ink' or 'wafer' line");
     }
-    return END_OF_WAFER;
+    return (Step){.kind = END_OF_WAFER};
   }
 
   for (size_t site = 0; site < recording->setup.site_count; site++) {
     recording->dies[site] = parse_die(recording, need_word(recording));
   }
   need_end_of_line(recording);
-  return TOUCHDOWN;
+  return (Step){.kind = TOUCHDOWN, .dies = {recording->dies, recording->setup.site_count}};
 }
 
 void recording_close(Recording *recording) {

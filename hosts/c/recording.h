@@ -7,13 +7,19 @@
 
 #include "touchdown.h"
 
-typedef enum { END_OF_WAFER, TOUCHDOWN, RELEASE, INK } Step;
+typedef enum { END_OF_WAFER, TOUCHDOWN, RELEASE, INK } StepKind;
+
+typedef struct {
+  StepKind kind;
+  union {
+    touchdown_DieOrNoneSlice dies;   // A touchdown's entry for each site, good until the next step.
+    int64_t site;                    // A release's site, which may not exist.
+    touchdown_Coordinates position;  // An ink's position, which may be off the map.
+  };
+} Step;
 
 typedef struct {
   touchdown_Setup setup;
-  touchdown_DieOrNone *dies;  // The last touchdown that was read, with an entry for each site.
-  int64_t released_site;      // The site that the last release named, which may not exist.
-  touchdown_Coordinates ink;  // The position that the last ink named, which may be off the map.
 
   // The rest is the reader's own.
   const char *path;
@@ -25,6 +31,7 @@ typedef struct {
   bool is_line_used;
   touchdown_Grade *grades;
   uint8_t *has_die;
+  touchdown_DieOrNone *dies;
 } Recording;
 
 // Opens a recording, and reads its setup.
@@ -33,8 +40,7 @@ Recording recording_open(const char *path);
 // Starts the next wafer, or returns false at the end of the recording.
 bool recording_next_wafer(Recording *recording);
 
-// Reads the wafer's next step: a touchdown into `dies`, a release into `released_site`, or an ink
-// into `ink`.
+// Reads the wafer's next step, whose kind is END_OF_WAFER if it has no more.
 Step recording_next_step(Recording *recording);
 
 void recording_close(Recording *recording);

@@ -66,7 +66,7 @@ __attribute__((format(printf, 1, 2))) static void print(const char *format, ...)
   stop_if_write_failed();
 }
 
-static void print_refusals(const touchdown_Counter *counter, long step,
+static void print_refusals(const touchdown_Counter *counter, long number,
                            touchdown_DieOrNoneSlice dies) {
   touchdown_VerdictSlice verdicts = touchdown_Counter_verdicts(counter);
   for (size_t site = 0; site < verdicts.size; site++) {
@@ -74,15 +74,15 @@ static void print_refusals(const touchdown_Counter *counter, long step,
     if (!reason) continue;
     touchdown_Die die = dies.data[site].value;
     print("  touchdown %ld: site %zu: refused (%" PRId32 ", %" PRId32 ") in bin %" PRId32 ": %s\n",
-          step, site, die.x, die.y, die.bin, reason);
+          number, site, die.x, die.y, die.bin, reason);
   }
 }
 
-static void print_stuck_changes(const touchdown_Counter *counter, long step, Shown *shown) {
+static void print_stuck_changes(const touchdown_Counter *counter, long number, Shown *shown) {
   for (size_t site = 0; site < touchdown_Counter_site_counts(counter).size; site++) {
     bool is_stuck = touchdown_Counter_streak(counter, (int64_t)site).value.is_stuck;
     if (is_stuck == shown->is_stuck[site]) continue;
-    print("  touchdown %ld: site %zu %s\n", step, site, is_stuck ? "stuck" : "no longer stuck");
+    print("  touchdown %ld: site %zu %s\n", number, site, is_stuck ? "stuck" : "no longer stuck");
     shown->is_stuck[site] = is_stuck;
   }
 }
@@ -146,19 +146,19 @@ static void print_waiting(const touchdown_Counter *counter) {
   print("\n");
 }
 
-static void touch_down(touchdown_Counter *counter, long step, touchdown_DieOrNoneSlice dies,
+static void touch_down(touchdown_Counter *counter, long number, touchdown_DieOrNoneSlice dies,
                        Shown *shown) {
   touchdown_ReportOrTouchdownProblem result = touchdown_Counter_touchdown(counter, dies);
   // It only fails without an entry for each site, and the recording always gives those.
   if (result.kind != touchdown_ReportOrTouchdownProblem_ok) abort();
 
-  if (result.ok.refused > 0) print_refusals(counter, step, dies);
-  if (result.ok.is_any_stuck || shown->is_any_stuck) print_stuck_changes(counter, step, shown);
+  if (result.ok.refused > 0) print_refusals(counter, number, dies);
+  if (result.ok.is_any_stuck || shown->is_any_stuck) print_stuck_changes(counter, number, shown);
   shown->is_any_stuck = result.ok.is_any_stuck;
 
   const char *news = follow_skew(counter, result.ok.is_skewed, shown);
   if (!news) return;
-  print("  touchdown %ld: ", step);
+  print("  touchdown %ld: ", number);
   print_flag(counter, news);
 }
 
@@ -187,17 +187,16 @@ static void ink(touchdown_Counter *counter, touchdown_Coordinates die) {
 }
 
 static void probe_wafer(touchdown_Counter *counter, Recording *recording) {
-  touchdown_DieOrNoneSlice dies = {recording->dies, recording->setup.site_count};
-  bool is_stuck[dies.size], is_low[dies.size];
+  bool is_stuck[recording->setup.site_count], is_low[recording->setup.site_count];
   memset(is_stuck, 0, sizeof is_stuck);
   memset(is_low, 0, sizeof is_low);
   Shown shown = {.is_stuck = is_stuck, .is_low = is_low};
   long touchdowns = 0;
 
-  for (Step next; (next = recording_next_step(recording)) != END_OF_WAFER;) {
-    if (next == TOUCHDOWN) touch_down(counter, ++touchdowns, dies, &shown);
-    if (next == RELEASE) release(counter, recording->released_site, &shown);
-    if (next == INK) ink(counter, recording->ink);
+  for (Step step; (step = recording_next_step(recording)).kind != END_OF_WAFER;) {
+    if (step.kind == TOUCHDOWN) touch_down(counter, ++touchdowns, step.dies, &shown);
+    if (step.kind == RELEASE) release(counter, step.site, &shown);
+    if (step.kind == INK) ink(counter, step.position);
   }
 }
 
