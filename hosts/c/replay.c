@@ -46,8 +46,9 @@ static const char *const standings[] = {
 
 // What the report has said so far of a wafer, so that it only prints the changes.
 typedef struct {
+  long touchdowns;
   bool is_skewed;
-  bool is_any_stuck;  // As of the last touchdown.
+  size_t site_count;
   bool *is_stuck, *is_low;  // For each site.
 } Shown;
 
@@ -78,29 +79,39 @@ static void print_refusals(const touchdown_Counter *counter, long number,
   }
 }
 
-static void print_stuck_changes(const touchdown_Counter *counter, long number, Shown *shown) {
-  for (size_t site = 0; site < touchdown_Counter_site_counts(counter).size; site++) {
+static bool is_any_shown_stuck(const Shown *shown) {
+  for (size_t site = 0; site < shown->site_count; site++) {
+    if (shown->is_stuck[site]) return true;
+  }
+  return false;
+}
+
+static void report_stuck_sites(const touchdown_Counter *counter, bool is_any_stuck, Shown *shown) {
+  if (!is_any_stuck && !is_any_shown_stuck(shown)) return;
+
+  for (size_t site = 0; site < shown->site_count; site++) {
     bool is_stuck = touchdown_Counter_streak(counter, (int64_t)site).value.is_stuck;
     if (is_stuck == shown->is_stuck[site]) continue;
-    print("  touchdown %ld: site %zu %s\n", number, site, is_stuck ? "stuck" : "no longer stuck");
+    print("  touchdown %ld: site %zu %s\n", shown->touchdowns, site,
+          is_stuck ? "stuck" : "no longer stuck");
     shown->is_stuck[site] = is_stuck;
   }
 }
 
-// Takes in the flag and the low sites after a step. Returns what to say of the flag, or NULL.
-static const char *follow_skew(const touchdown_Counter *counter, bool is_skewed, Shown *shown) {
-  bool was_skewed = shown->is_skewed, has_any_turned_low = false;
-  if (!is_skewed && !was_skewed) return NULL;  // No site is low while the flag is down.
-
-  shown->is_skewed = is_skewed;
-  size_t site_count = touchdown_Counter_site_counts(counter).size;
-  for (size_t site = 0; site < site_count; site++) {
+// Notes which sites are low now, and returns whether any of them wasn't before.
+static bool note_low_sites(const touchdown_Counter *counter, Shown *shown) {
+  bool has_any_turned_low = false;
+  for (size_t site = 0; site < shown->site_count; site++) {
     touchdown_Standing standing = touchdown_Counter_standing(counter, (int64_t)site).value;
     bool is_low = standing == touchdown_Standing_low;
     if (is_low && !shown->is_low[site]) has_any_turned_low = true;
     shown->is_low[site] = is_low;
   }
+  return has_any_turned_low;
+}
 
+// What to say of the skew flag after a step, or NULL if there's nothing new.
+static const char *skew_news(bool was_skewed, bool is_skewed, bool has_any_turned_low) {
   if (is_skewed != was_skewed) return is_skewed ? "up" : "down";
   return has_any_turned_low ? "still up" : NULL;
 }
@@ -114,6 +125,24 @@ static void print_flag(const touchdown_Counter *counter, const char *news) {
     }
   }
   print("\n");
+}
+
+// The cause is the touchdown or the release that has just been made.
+static void report_skew(const touchdown_Counter *counter, StepKind cause, bool is_skewed,
+                        Shown *shown) {
+  if (!is_skewed && !shown->is_skewed) return;  // No site is low while the flag is down.
+
+  bool has_any_turned_low = note_low_sites(counter, shown);
+  const char *news = skew_news(shown->is_skewed, is_skewed, has_any_turned_low);
+  shown->is_skewed = is_skewed;
+  if (!news) return;
+
+  if (cause == TOUCHDOWN) {
+    print("  touchdown %ld: ", shown->touchdowns);
+  } else {
+    print("  release: ");
+  }
+  print_flag(counter, news);
 }
 
 static void print_counts(const touchdown_Counter *counter) {
@@ -146,20 +175,15 @@ static void print_waiting(const touchdown_Counter *counter) {
   print("\n");
 }
 
-static void touch_down(touchdown_Counter *counter, long number, touchdown_DieOrNoneSlice dies,
-                       Shown *shown) {
+static void touch_down(touchdown_Counter *counter, touchdown_DieOrNoneSlice dies, Shown *shown) {
   touchdown_ReportOrTouchdownProblem result = touchdown_Counter_touchdown(counter, dies);
   // It only fails without an entry for each site, and the recording always gives those.
   if (result.kind != touchdown_ReportOrTouchdownProblem_ok) abort();
 
-  if (result.ok.refused > 0) print_refusals(counter, number, dies);
-  if (result.ok.is_any_stuck || shown->is_any_stuck) print_stuck_changes(counter, number, shown);
-  shown->is_any_stuck = result.ok.is_any_stuck;
-
-  const char *news = follow_skew(counter, result.ok.is_skewed, shown);
-  if (!news) return;
-  print("  touchdown %ld: ", number);
-  print_flag(counter, news);
+  shown->touchdowns++;
+  if (result.ok.refused > 0) print_refusals(counter, shown->touchdowns, dies);
+  report_stuck_sites(counter, result.ok.is_any_stuck, shown);
+  report_skew(counter, TOUCHDOWN, result.ok.is_skewed, shown);
 }
 
 static void release(touchdown_Counter *counter, int64_t site, Shown *shown) {
@@ -170,12 +194,8 @@ static void release(touchdown_Counter *counter, int64_t site, Shown *shown) {
   }
 
   print("  release: site %" PRId64 ": took back %" PRId64 "\n", site, result.ok);
-  shown->is_stuck[site] = false;
-
-  const char *news = follow_skew(counter, touchdown_Counter_is_skewed(counter), shown);
-  if (!news) return;
-  print("  release: ");
-  print_flag(counter, news);
+  shown->is_stuck[site] = false;  // That line has said as much.
+  report_skew(counter, RELEASE, touchdown_Counter_is_skewed(counter), shown);
 }
 
 static void ink(touchdown_Counter *counter, touchdown_Coordinates die) {
@@ -187,14 +207,14 @@ static void ink(touchdown_Counter *counter, touchdown_Coordinates die) {
 }
 
 static void probe_wafer(touchdown_Counter *counter, Recording *recording) {
-  bool is_stuck[recording->setup.site_count], is_low[recording->setup.site_count];
+  size_t site_count = recording->setup.site_count;
+  bool is_stuck[site_count], is_low[site_count];
   memset(is_stuck, 0, sizeof is_stuck);
   memset(is_low, 0, sizeof is_low);
-  Shown shown = {.is_stuck = is_stuck, .is_low = is_low};
-  long touchdowns = 0;
+  Shown shown = {.site_count = site_count, .is_stuck = is_stuck, .is_low = is_low};
 
   for (Step step; (step = recording_next_step(recording)).kind != END_OF_WAFER;) {
-    if (step.kind == TOUCHDOWN) touch_down(counter, ++touchdowns, step.dies, &shown);
+    if (step.kind == TOUCHDOWN) touch_down(counter, step.dies, &shown);
     if (step.kind == RELEASE) release(counter, step.site, &shown);
     if (step.kind == INK) ink(counter, step.position);
   }
