@@ -416,11 +416,12 @@ export fn Counter.ink(edit self, x: i32, y: i32) fails InkProblem {
     @map.was_taken_back(index) == before.map.was_taken_back(index)
   }
 
-  match @map.at(x, y) {
+  index = @map.index_of(x, y) else fail :off_map
+  match @map.position(index) {
     :no_die => fail :off_map
     :counted => fail :already_counted
     :waiting => fail :awaiting_retest
-    :uncounted => @map.mark_inked(x, y)
+    :uncounted => @map.mark_inked(index)
     :inked => {}
   }
 }
@@ -540,12 +541,12 @@ table Verdict.is_refusal(self) -> Bool {
   :off_map or :duplicate or :unknown_bin or :inked => true
 }
 
-fn Counter.judge(self, die: Die) -> Verdict {
-  match @map.at(die.x, die.y) {
+fn Counter.judge(self, position: Position, bin: i32) -> Verdict {
+  match position {
     :no_die => :off_map
     :counted => :duplicate
     :inked => :inked
-    :uncounted | :waiting => if 0 <= die.bin < @bins.size { :accepted } else { :unknown_bin }
+    :uncounted | :waiting => if 0 <= bin < @bins.size { :accepted } else { :unknown_bin }
   }
 }
 
@@ -555,7 +556,7 @@ fn Counter.record(edit self, site: Size, die: Die) -> Verdict {
   // These spare the proof of `touchdown` from reading this function.
   spec before = old self
 
-  claim result == before.judge(die)
+  claim result == before.judge(before.map.at(die.x, die.y), die.bin)
   claim if result != :accepted { identical(self, before) }
   claim if result == :accepted {
     @bins == before.bins.with_item_at(die.bin, before.bins[die.bin] + 1)
@@ -575,7 +576,11 @@ fn Counter.record(edit self, site: Size, die: Die) -> Verdict {
       or (@sites[other] == before.sites[other] and @streaks.of(other) == before.streaks.of(other))
   }
 
-  verdict = @judge(die)
+  index = @map.index_of(die.x, die.y) else return :off_map
+
+  // This has to be read before the die is marked, since a retest then looks like any other die.
+  position = @map.position(index)
+  verdict = @judge(position, die.bin)
   if verdict != :accepted { return verdict }
 
   @bins[die.bin] += 1
@@ -590,14 +595,11 @@ fn Counter.record(edit self, site: Size, die: Die) -> Verdict {
       @total.failed += 1
 
       // A retest is final, so its fail stays out of the streak, where a release could reach it.
-      if @map.at(die.x, die.y) != :waiting {
-        index = @map.index_of(die.x, die.y) else never
-        @streaks.push(site, Fail { index, bin: die.bin })
-      }
+      if position != :waiting { @streaks.push(site, Fail { index, bin: die.bin }) }
     }
   }
 
-  @map.mark_counted(die.x, die.y)
+  @map.mark_counted(index)
   :accepted
 }
 

@@ -1,4 +1,6 @@
 // Knows where a wafer has dies, and which of them are counted, await retest or are inked.
+//
+// A die's place is its index. Coordinates that come from outside go through `index_of` once.
 
 must not panic
 
@@ -45,11 +47,8 @@ pub type WaferMap {
   claim every index, position in @positions {
     if @was_taken_back(index) { position is :counted | :waiting } else { position != :waiting }
   }
-  // The rectangle may run past the largest coordinates, but no die there can be reported.
   claim every index, position in @positions {
-    if position is :counted | :waiting {
-      @min_x + index % @columns <= i32.max_value() and @min_y + index / @columns <= i32.max_value()
-    }
+    if position is :counted | :waiting { @has_coordinates(index) }
   }
 
 pub spec fn Layout.is_rectangle(self) -> Bool {
@@ -93,6 +92,11 @@ pub spec fn WaferMap.size(self) -> Int { @positions.size }
 
 pub spec fn WaferMap.at_index(self, index: Int) -> Position { @positions.get(index) else :no_die }
 
+// The rectangle may run past the largest coordinates, but no die there can be reported.
+pub spec fn WaferMap.has_coordinates(self, index: Int) -> Bool {
+  @min_x + index % @columns <= i32.max_value() and @min_y + index / @columns <= i32.max_value()
+}
+
 pub spec fn WaferMap.was_taken_back(self, index: Int) -> Bool {
   any taken in @history.taken_back { taken == index }
 }
@@ -103,26 +107,38 @@ pub spec fn Coordinates.is_after(self, other: Coordinates?) -> Bool {
   @y > earlier.y or (@y == earlier.y and @x > earlier.x)
 }
 
+// Where a position is among the layout's bytes. It's none outside the rectangle.
+pub fn WaferMap.index_of(self, x: i32, y: i32) -> Int? {
+  column = Int(x) - @min_x
+  row = Int(y) - @min_y
+  if 0 <= column < @columns and 0 <= row < @rows { row * @columns + column } else { none }
+}
+
+pub fn WaferMap.position(self, index: Int) -> Position {
+  proved require 0 <= index < @size()
+
+  @positions[index]
+}
+
+// This is for claims and tests, which name a die by its coordinates, as C does.
 pub fn WaferMap.at(self, x: i32, y: i32) -> Position {
   index = @index_of(x, y) else return :no_die
   @positions[index]
 }
 
-pub fn WaferMap.mark_counted(edit self, x: i32, y: i32) {
-  proved require @at(x, y) is :uncounted | :waiting
+pub fn WaferMap.mark_counted(edit self, index: Int) {
+  proved require @at_index(index) is :uncounted | :waiting and @has_coordinates(index)
 
   claim @counted_dies() == (old self).counted_dies() + 1
-  claim every other_x: i32, other_y: i32 {
-    @at(other_x, other_y)
-      == if other_x == x and other_y == y { :counted } else { (old self).at(other_x, other_y) }
+  claim every x: i32, y: i32 {
+    @at(x, y) == if @index_of(x, y) == index { :counted } else { (old self).at(x, y) }
   }
 
-  index = @index_of(x, y) else never
   if @positions[index] == :waiting { @waiting_count -= 1 }
   @positions[index] = :counted
 }
 
-pub fn WaferMap.mark_waiting(edit self, index: Size) {
+pub fn WaferMap.mark_waiting(edit self, index: Int) {
   proved require @at_index(index) == :counted
 
   // **No die is taken back twice on one wafer.**
@@ -135,16 +151,14 @@ pub fn WaferMap.mark_waiting(edit self, index: Size) {
   @history.taken_back = proof_only(@history.taken_back + [index])
 }
 
-pub fn WaferMap.mark_inked(edit self, x: i32, y: i32) {
-  proved require @at(x, y) == :uncounted
+pub fn WaferMap.mark_inked(edit self, index: Int) {
+  proved require @at_index(index) == :uncounted
 
   claim @counted_dies() == (old self).counted_dies()
-  claim every other_x: i32, other_y: i32 {
-    @at(other_x, other_y)
-      == if other_x == x and other_y == y { :inked } else { (old self).at(other_x, other_y) }
+  claim every x: i32, y: i32 {
+    @at(x, y) == if @index_of(x, y) == index { :inked } else { (old self).at(x, y) }
   }
 
-  index = @index_of(x, y) else never
   @positions[index] = :inked
   @inked_count += 1
 }
@@ -184,11 +198,4 @@ fn WaferMap.count_through(self, last: Coordinates) -> Size {
   if row >= @rows { return @positions.size }
 
   row * @columns + (Int(last.x) - @min_x + 1).clamp(0, @columns)
-}
-
-// Where a position is among the layout's bytes. It's none outside the rectangle.
-pub fn WaferMap.index_of(self, x: i32, y: i32) -> Int? {
-  column = Int(x) - @min_x
-  row = Int(y) - @min_y
-  if 0 <= column < @columns and 0 <= row < @rows { row * @columns + column } else { none }
 }

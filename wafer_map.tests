@@ -16,45 +16,49 @@ fn positions_that_are(map: WaferMap, wanted: Position) -> List<(Int, Int)> {
   found
 }
 
+fn WaferMap.place(self, x: i32, y: i32) -> Int {
+  @index_of(x, y) else panic("the die is on the map")
+}
+
 test "a map has the dies that its layout declares, and no others" {
   expect positions_that_are(notched_map(), :uncounted) == [(0, 5), (1, 5), (-1, 6), (0, 6)]
 }
 
 test "counting a die marks that one alone" {
   var map = notched_map()
-  map.mark_counted(-1, 6)
+  map.mark_counted(map.place(-1, 6))
   expect positions_that_are(map, :counted) == [(-1, 6)]
   expect positions_that_are(map, :uncounted) == [(0, 5), (1, 5), (0, 6)]
 }
 
 // Counts a die, and then has it wait.
 fn WaferMap.take_back(edit self, x: i32, y: i32) {
-  @mark_counted(x, y)
-  @mark_waiting(@index_of(x, y) else panic("the die is on the map"))
+  @mark_counted(@place(x, y))
+  @mark_waiting(@place(x, y))
 }
 
 test "a die waits until it's counted again" {
   var map = notched_map()
   map.take_back(-1, 6)
-  map.mark_counted(0, 6)
+  map.mark_counted(map.place(0, 6))
   expect positions_that_are(map, :waiting) == [(-1, 6)] and map.waiting_count == 1
 
-  map.mark_counted(-1, 6)
+  map.mark_counted(map.place(-1, 6))
   expect positions_that_are(map, :counted) == [(-1, 6), (0, 6)] and map.waiting_count == 0
 }
 
 test "inking a die marks that one alone" {
   var map = notched_map()
-  map.mark_inked(-1, 6)
+  map.mark_inked(map.place(-1, 6))
   expect positions_that_are(map, :inked) == [(-1, 6)] and map.inked_count == 1
   expect positions_that_are(map, :uncounted) == [(0, 5), (1, 5), (0, 6)]
 }
 
 test "clearing the marks keeps the wafer's shape" {
   var map = notched_map()
-  map.mark_counted(-1, 6)
+  map.mark_counted(map.place(-1, 6))
   map.take_back(0, 5)
-  map.mark_inked(1, 5)
+  map.mark_inked(map.place(1, 5))
   map.clear_marks()
   expect map == notched_map()
 }
@@ -78,7 +82,7 @@ test "a layout that isn't a whole rectangle is refused" {
 test "the next waiting die is found from anywhere, on the map or off it" {
   var map = notched_map()
   for (x, y) in [(i32(0), i32(6)), (-1, 6), (1, 5)] { map.take_back(x, y) }
-  map.mark_counted(0, 5)
+  map.mark_counted(map.place(0, 5))
   expect map.next_waiting(none) == Coordinates { x: 1, y: 5 }
 
   (low, high) = (i32.min_value(), i32.max_value())
