@@ -20,6 +20,19 @@ spec fn Counter.has_ink_of(self, other: Counter) -> Bool {
     and every x: i32, y: i32 { (@map.at(x, y) == :inked) == (other.map.at(x, y) == :inked) }
 }
 
+spec fn Counter.has_taken_back_dies_of(self, other: Counter) -> Bool {
+  every index: Int {
+    @map.was_taken_back(index) == other.map.was_taken_back(index)
+  }
+}
+
+// Whether each site but this one has the same counts and the same streak in both.
+spec fn Counter.has_other_sites_of(self, other: Counter, site: Int) -> Bool {
+  every i in 0..@sites.size {
+    i == site or (@sites[i] == other.sites[i] and @streaks.of(i) == other.streaks.of(i))
+  }
+}
+
 // Whether all that C can ask for shows a wafer that hasn't been touched.
 spec fn Counter.is_blank(self) -> Bool {
   @accepted() == 0

@@ -241,9 +241,7 @@ export fn Counter.touchdown(edit self, dies: [Die?]) -> Report fails TouchdownPr
   claim @has_ink_of(old self)
 
   // **A die that was taken back is known as one,** even once it has been retested.
-  claim every index: Int {
-    @map.was_taken_back(index) == before.map.was_taken_back(index)
-  }
+  claim @has_taken_back_dies_of(old self)
 
   claim if succeeds {
     every site in 0..dies.size { before.is_due_streak(dies, site, @streaks.of(site)) }
@@ -324,10 +322,7 @@ export fn Counter.release(edit self, site: Int) -> Size fails ReleaseProblem {
   }
 
   claim every i in 0..@sites.size { @sites[i].passed == before.sites[i].passed }
-  claim every other in 0..@sites.size {
-    other == site
-      or (@sites[other] == before.sites[other] and @streaks.of(other) == before.streaks.of(other))
-  }
+  claim @has_other_sites_of(old self, site)
 
   // **No die is forgotten,** and only one that was counted starts to wait.
   claim @accepted() + @waiting_count() == before.accepted() + before.waiting_count()
@@ -412,9 +407,7 @@ export fn Counter.ink(edit self, x: i32, y: i32) fails InkProblem {
   // **No die is forgotten.** One that has been accepted stays counted, or goes on waiting.
   claim if position is :counted | :waiting { @map.at(x, y) == position }
   claim @accepted() == before.accepted() and @waiting_count() == before.waiting_count()
-  claim every index: Int {
-    @map.was_taken_back(index) == before.map.was_taken_back(index)
-  }
+  claim @has_taken_back_dies_of(old self)
 
   index = @map.index_of(x, y) else fail :off_map
   match @map.position(index) {
@@ -571,10 +564,7 @@ fn Counter.record(edit self, site: Size, die: Die) -> Verdict {
     @map.at(x, y) == if is_new { :counted } else { before.map.at(x, y) }
   }
 
-  claim every other in 0..@sites.size {
-    other == site
-      or (@sites[other] == before.sites[other] and @streaks.of(other) == before.streaks.of(other))
-  }
+  claim @has_other_sites_of(old self, site)
 
   index = @map.index_of(die.x, die.y) else return :off_map
 
