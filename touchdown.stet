@@ -163,22 +163,21 @@ export fn Counter.touchdown(edit self, dies: [Die?]) -> Report fails TouchdownPr
 
   spec before = old self
 
+  // ---- Exactly what happens ----
+
   claim fails == (dies.size != before.sites.size)
   claim if fails { identical(self, before) }
-
-  // **The setup never changes.**
-  claim @has_setup_of(old self)
 
   // **Every die is answered for.**
   claim if succeeds {
     every site in 0..dies.size { @verdicts()[site] == before.due_verdict(dies, site) }
   }
 
+  // **The accepted dies are counted, and no others.**
   claim if succeeds {
-    result.refused == @verdicts().count(verdict => verdict is not :idle | :accepted)
+    every x: i32, y: i32 { @map.at(x, y) == before.position_after(dies, x, y) }
   }
 
-  // **The accepted dies are counted, and no others.**
   claim if succeeds {
     @accepted() == before.accepted() + @verdicts().count(verdict => verdict == :accepted)
   }
@@ -193,9 +192,29 @@ export fn Counter.touchdown(edit self, dies: [Die?]) -> Report fails TouchdownPr
     every site in 0..dies.size { before.is_due_tally(dies, site, @site_counts()[site]) }
   }
 
+  // **An accepted pass ends its site's streak, and a fail joins it,** unless that's on retest.
   claim if succeeds {
-    every x: i32, y: i32 { @map.at(x, y) == before.position_after(dies, x, y) }
+    every site in 0..dies.size { before.is_due_streak(dies, site, @streaks.of(site)) }
   }
+
+  // **The report is right,** with this touchdown counted.
+  claim if succeeds {
+    result.refused == @verdicts().count(verdict => verdict is not :idle | :accepted)
+  }
+
+  claim if succeeds { result.is_skewed == @is_skewed() }
+  claim if succeeds {
+    result.is_any_stuck == any site in 0..dies.size { @has_reached_limit(site) }
+  }
+
+  // **A die that was taken back is known as one,** even once it has been retested.
+  claim @has_taken_back_dies_of(old self)
+
+  // **The setup never changes.**
+  claim @has_setup_of(old self)
+
+  // ---- What follows from that ----
+  // These don't use `position_after` or the `due` terms, so that they'd catch a slip in one.
 
   // **No die is counted twice,** or off the map.
   claim if succeeds {
@@ -240,18 +259,6 @@ export fn Counter.touchdown(edit self, dies: [Die?]) -> Report fails TouchdownPr
 
   claim @has_ink_of(old self)
 
-  // **A die that was taken back is known as one,** even once it has been retested.
-  claim @has_taken_back_dies_of(old self)
-
-  claim if succeeds {
-    every site in 0..dies.size { before.is_due_streak(dies, site, @streaks.of(site)) }
-  }
-
-  claim if succeeds { result.is_skewed == @is_skewed() }
-  claim if succeeds {
-    result.is_any_stuck == any site in 0..dies.size { @has_reached_limit(site) }
-  }
-
   if dies.size != @sites.size { fail :wrong_site_count }
 
   var refused = 0
@@ -288,12 +295,11 @@ export fn Counter.release(edit self, site: Int) -> Size fails ReleaseProblem {
   spec before = old self
   spec taken = before.streaks.of(site)
 
+  // ---- Exactly what happens ----
+
   claim succeeds == (0 <= site < before.sites.size and before.has_reached_limit(site))
   claim (fails :unknown_site) == not 0 <= site < before.sites.size
   claim if fails { identical(self, before) }
-
-  // **The setup never changes.**
-  claim @has_setup_of(old self)
 
   // **Exactly the streak is taken back,** from the map and from each count.
   claim if succeeds { result == taken.size and @streaks.of(site).size == 0 }
@@ -314,28 +320,33 @@ export fn Counter.release(edit self, site: Int) -> Size fails ReleaseProblem {
     @site_counts()[site].failed == before.sites[site].failed - result
   }
 
-  claim @verdicts() == before.verdicts()
-
-  // **No passing die is taken back,** and no other site is touched.
-  claim every bin, grade in @grades {
-    if grade == :passing { @bins[bin] == before.bins[bin] }
-  }
-
-  claim every i in 0..@sites.size { @sites[i].passed == before.sites[i].passed }
+  // **No other site is touched,** nor any site's passes, nor the verdicts.
   claim @has_other_sites_of(old self, site)
-
-  // **No die is forgotten,** and only one that was counted starts to wait.
-  claim @accepted() + @waiting_count() == before.accepted() + before.waiting_count()
-  claim every x: i32, y: i32 {
-    @map.at(x, y) == before.map.at(x, y)
-      or (before.map.at(x, y) == :counted and @map.at(x, y) == :waiting)
-  }
+  claim every i in 0..@sites.size { @sites[i].passed == before.sites[i].passed }
+  claim @verdicts() == before.verdicts()
 
   // **No die is taken back twice,** and one that was taken back is known as one from then on.
   claim every index: Int {
     if before.map.was_taken_back(index) {
       @map.was_taken_back(index) and @map.at_index(index) == before.map.at_index(index)
     }
+  }
+
+  // **The setup never changes.**
+  claim @has_setup_of(old self)
+
+  // ---- What follows from that ----
+
+  // **No passing die is taken back.**
+  claim every bin, grade in @grades {
+    if grade == :passing { @bins[bin] == before.bins[bin] }
+  }
+
+  // **No die is forgotten,** and only one that was counted starts to wait.
+  claim @accepted() + @waiting_count() == before.accepted() + before.waiting_count()
+  claim every x: i32, y: i32 {
+    @map.at(x, y) == before.map.at(x, y)
+      or (before.map.at(x, y) == :counted and @map.at(x, y) == :waiting)
   }
 
   // **Ink lasts** through a release.
@@ -385,14 +396,14 @@ export fn Counter.ink(edit self, x: i32, y: i32) fails InkProblem {
   spec before = old self
   spec position = before.map.at(x, y)
 
+  // ---- Exactly what happens ----
+
   claim succeeds == (position is :uncounted | :inked)
   claim (fails :off_map) == (position == :no_die)
   claim (fails :already_counted) == (position == :counted)
   claim if fails or position == :inked { identical(self, before) }
 
-  // **The setup never changes.**
-  claim @has_setup_of(old self)
-
+  // **The die is inked,** and is in that count once.
   claim if succeeds {
     @map.at(x, y) == :inked and @inked_count() == before.inked_count() + Int(position != :inked)
   }
@@ -403,11 +414,15 @@ export fn Counter.ink(edit self, x: i32, y: i32) fails InkProblem {
   }
 
   claim identical(self, Counter { ..before, map: @map })
-
-  // **No die is forgotten.** One that has been accepted stays counted, or goes on waiting.
-  claim if position is :counted | :waiting { @map.at(x, y) == position }
-  claim @accepted() == before.accepted() and @waiting_count() == before.waiting_count()
   claim @has_taken_back_dies_of(old self)
+
+  // **The setup never changes.**
+  claim @has_setup_of(old self)
+
+  // ---- What follows from that ----
+
+  // **No die is forgotten.**
+  claim @accepted() == before.accepted() and @waiting_count() == before.waiting_count()
 
   index = @map.index_of(x, y) else fail :off_map
   match @map.position(index) {
