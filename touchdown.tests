@@ -40,7 +40,7 @@ test "a refused die changes nothing" {
   expect counter == before
 }
 
-test "a setup that can't count anything is refused" {
+test "a setup that breaks a limit is refused, and says which" {
   setup = small_setup()
   expect Counter.new(Setup {
     ..setup,
@@ -53,6 +53,9 @@ test "a setup that can't count anything is refused" {
     ..setup,
     skew_rule: SkewRule { max_gap: 0, min_sample: 0 },
   }) fails :bad_skew_rule
+
+  stuck_limit = each(-1, Int.min_value())
+  expect Counter.new(Setup { ..setup, stuck_limit }) fails :bad_stuck_limit
 }
 
 test "a touchdown has a verdict for each site, and counts the dies beside a refused one" {
@@ -93,11 +96,16 @@ fn row_setup(site_count: u16, max_gap: Int, min_sample: Int) -> Setup {
   Setup { layout, site_count, grades: only_bin_1_passes, skew_rule }
 }
 
-// Tests the row's next dies, one for each site, and returns the skew flag.
+// Tests the row's next dies, one for each site, and returns the skew flag. It starts at the x
+// that's the number of dies ever accepted, so those that a release took back aren't tested again.
 fn step(edit counter: Counter, bins: [i32]) -> Bool {
+  next_x = counter.accepted() + counter.waiting_count()
   var dies = List<Die?>()
-  for site, bin in bins { dies.push(die(i32(counter.accepted() + site), 0, bin)) }
-  counter.touchdown(dies).is_skewed
+  for site, bin in bins { dies.push(die(i32(next_x + site), 0, bin)) }
+
+  report = counter.touchdown(dies)
+  expect report.refused == 0
+  report.is_skewed
 }
 
 test "the flag rises at the minimum sample, and drops when the site recovers" {
@@ -141,11 +149,6 @@ test "the next wafer starts from nothing, and has the same coordinates again" {
   expect counter == Counter.new(setup)
   expect not step(edit counter, [2, 2])
   expect counter.bin_counts() == [0, 0, 2]
-}
-
-test "a negative stuck limit is refused" {
-  stuck_limit = each(-1, Int.min_value())
-  expect Counter.new(Setup { ..small_setup(), stuck_limit }) fails :bad_stuck_limit
 }
 
 // Two sites on the long row.
@@ -207,6 +210,15 @@ test "a release takes back the streak, and no pass, earlier fail or other site's
   }
 }
 
+test "a released site starts a new streak" {
+  var counter = counter_stuck_at(1)
+  _ = step(edit counter, [1, 0])
+  expect counter.release(1) == 1
+
+  _ = step(edit counter, [1, 0])
+  expect counter.streak(1) == Streak { length: 1, is_stuck: true } and counter.waiting_count() == 1
+}
+
 test "a release that's refused says why, and changes nothing" {
   var counter = counter_stuck_at(each(0, 2))
   _ = step(edit counter, [1, 0])
@@ -217,29 +229,26 @@ test "a release that's refused says why, and changes nothing" {
   expect counter == before
 }
 
-test "a die waits until a retest is accepted, and can't then be taken back again" {
-  var counter = counter_stuck_at(1)
-  _ = counter.touchdown([die(5, 0, 0), none])
-  expect counter.release(0) == 1
+test "dies wait until a retest is accepted, and stay counted if they fail it" {
+  count = each(1, 2)
+  var counter = counter_stuck_at(count)
+  for x in 0..count { _ = counter.touchdown([die(i32(x), 0, 0), none]) }
+  expect counter.release(0) == count
 
-  _ = counter.touchdown([none, die(5, 0, 9)])
-  expect counter.verdicts() == [:idle, :unknown_bin] and counter.waiting_count() == 1
+  if each(true, false) {
+    _ = counter.touchdown([none, die(0, 0, 9)])
+    expect counter.verdicts() == [:idle, :unknown_bin] and counter.waiting_count() == count
+  }
 
-  _ = counter.touchdown([none, die(5, 0, 2)])
-  expect counter.bin_counts() == [0, 0, 1] and counter.waiting_count() == 0
+  bin = each(i32(0), i32(2))
+  for x in 0..count { _ = counter.touchdown([none, die(i32(x), 0, bin)]) }
+  expect counter.accepted() == count and counter.waiting_count() == 0
+  expect counter.bin_counts() == if bin == 0 { [count, 0, 0] } else { [0, 0, count] }
+  expect counter.site_counts() == [tally.empty, Tally { passed: 0, failed: count }]
+
+  before = copy counter
   expect counter.release(1) fails :not_stuck
-  expect counter.bin_counts() == [0, 0, 1] and counter.waiting_count() == 0
-}
-
-test "dies that fail again on retest stay counted" {
-  var counter = counter_stuck_at(2)
-  for x in [i32(0), 1] { _ = counter.touchdown([die(x, 0, 0), none]) }
-  expect counter.release(0) == 2
-
-  for x in [i32(0), 1] { _ = counter.touchdown([none, die(x, 0, 0)]) }
-  expect counter.release(1) fails :not_stuck
-  expect counter.accepted() == 2 and counter.waiting_count() == 0
-  expect counter.site_counts() == [tally.empty, Tally { passed: 0, failed: 2 }]
+  expect counter == before
 }
 
 type Bin = i32 where 0 <= it <= 2
