@@ -8,7 +8,55 @@ fn small_setup() -> Setup {
   Setup { layout, site_count: 2, grades: only_bin_1_passes, skew_rule }
 }
 
+// One row of dies, from (0, 0).
+const long_row = [u8(1); 100]
+
+fn row_setup(site_count: u16, max_gap: Int, min_sample: Int) -> Setup {
+  layout = Layout { min_x: 0, min_y: 0, columns: 100, rows: 1, has_die: long_row }
+  skew_rule = SkewRule { max_gap, min_sample }
+  Setup { layout, site_count, grades: only_bin_1_passes, skew_rule }
+}
+
+// Two sites on the long row.
+fn counter_stuck_at(stuck_limit: Int) -> Counter {
+  Counter.new(Setup { ..row_setup(2, max_gap: 5000, min_sample: 2), stuck_limit })
+}
+
 fn die(x: i32, y: i32, bin: i32) -> Die { Die { x, y, bin } }
+
+// Tests the row's next dies, one for each site, and returns the skew flag. It starts at the x
+// that's the number of dies ever accepted, so those that a release took back aren't tested again.
+fn step(edit counter: Counter, bins: [i32]) -> Bool {
+  next_x = counter.accepted() + counter.waiting_count()
+  var dies = List<Die?>()
+  for site, bin in bins { dies.push(die(i32(next_x + site), 0, bin)) }
+
+  report = counter.touchdown(dies)
+  expect report.refused == 0
+  report.is_skewed
+}
+
+// ---- The setup ----
+
+test "a setup that breaks a limit is refused, and says which" {
+  setup = small_setup()
+  expect Counter.new(Setup {
+    ..setup,
+    layout: Layout { ..setup.layout, rows: 4 },
+  }) fails :bad_layout
+
+  expect Counter.new(Setup { ..setup, site_count: 0 }) fails :no_sites
+  expect Counter.new(Setup { ..setup, grades: [] }) fails :no_bins
+  expect Counter.new(Setup {
+    ..setup,
+    skew_rule: SkewRule { max_gap: 0, min_sample: 0 },
+  }) fails :bad_skew_rule
+
+  stuck_limit = each(-1, Int.min_value())
+  expect Counter.new(Setup { ..setup, stuck_limit }) fails :bad_stuck_limit
+}
+
+// ---- Touchdowns ----
 
 test "a die is counted in its bin and for its site" {
   var counter = Counter.new(small_setup())
@@ -40,24 +88,6 @@ test "a refused die changes nothing" {
   expect counter == before
 }
 
-test "a setup that breaks a limit is refused, and says which" {
-  setup = small_setup()
-  expect Counter.new(Setup {
-    ..setup,
-    layout: Layout { ..setup.layout, rows: 4 },
-  }) fails :bad_layout
-
-  expect Counter.new(Setup { ..setup, site_count: 0 }) fails :no_sites
-  expect Counter.new(Setup { ..setup, grades: [] }) fails :no_bins
-  expect Counter.new(Setup {
-    ..setup,
-    skew_rule: SkewRule { max_gap: 0, min_sample: 0 },
-  }) fails :bad_skew_rule
-
-  stuck_limit = each(-1, Int.min_value())
-  expect Counter.new(Setup { ..setup, stuck_limit }) fails :bad_stuck_limit
-}
-
 test "a touchdown has a verdict for each site, and counts the dies beside a refused one" {
   var counter = Counter.new(Setup { ..small_setup(), site_count: 5 })
   report = counter.touchdown([die(1, 1, 1), die(0, 0, 1), none, die(0, 1, 9), die(1, 0, 0)])
@@ -87,26 +117,7 @@ test "a touchdown without an entry for each site changes nothing" {
   expect counter == Counter.new(small_setup())
 }
 
-// One row of dies, from (0, 0).
-const long_row = [u8(1); 100]
-
-fn row_setup(site_count: u16, max_gap: Int, min_sample: Int) -> Setup {
-  layout = Layout { min_x: 0, min_y: 0, columns: 100, rows: 1, has_die: long_row }
-  skew_rule = SkewRule { max_gap, min_sample }
-  Setup { layout, site_count, grades: only_bin_1_passes, skew_rule }
-}
-
-// Tests the row's next dies, one for each site, and returns the skew flag. It starts at the x
-// that's the number of dies ever accepted, so those that a release took back aren't tested again.
-fn step(edit counter: Counter, bins: [i32]) -> Bool {
-  next_x = counter.accepted() + counter.waiting_count()
-  var dies = List<Die?>()
-  for site, bin in bins { dies.push(die(i32(next_x + site), 0, bin)) }
-
-  report = counter.touchdown(dies)
-  expect report.refused == 0
-  report.is_skewed
-}
+// ---- The skew flag ----
 
 test "the flag rises at the minimum sample, and drops when the site recovers" {
   var counter = Counter.new(row_setup(2, max_gap: 5000, min_sample: 2))
@@ -140,21 +151,7 @@ test "a single site has nothing to be compared with" {
   expect counter.standing(each(-1, 1)) is none
 }
 
-test "the next wafer starts from nothing, and has the same coordinates again" {
-  setup = row_setup(2, max_gap: 5000, min_sample: 1)
-  var counter = Counter.new(setup)
-  expect step(edit counter, [1, 0])
-
-  counter.next_wafer()
-  expect counter == Counter.new(setup)
-  expect not step(edit counter, [2, 2])
-  expect counter.bin_counts() == [0, 0, 2]
-}
-
-// Two sites on the long row.
-fn counter_stuck_at(stuck_limit: Int) -> Counter {
-  Counter.new(Setup { ..row_setup(2, max_gap: 5000, min_sample: 2), stuck_limit })
-}
+// ---- Stuck sites ----
 
 test "a site is stuck from the limit on, until a die passes there" {
   var counter = counter_stuck_at(2)
@@ -191,6 +188,8 @@ test "without a stuck limit, a streak is still counted but no site is stuck" {
   expect counter.streak(1) == Streak { length: 0, is_stuck: false }
   expect counter.streak(each(-1, 2)) is none
 }
+
+// ---- Releases and retests ----
 
 test "a release takes back the streak, and no pass, earlier fail or other site's die" {
   var counter = counter_stuck_at(2)
@@ -285,16 +284,7 @@ test "if every stuck site is released, one retest of each waiting die finishes t
   expect counter.waiting_count() == 0 and counter.accepted() == 12
 }
 
-test "the next wafer has no streaks, and nothing waiting" {
-  var counter = counter_stuck_at(1)
-  _ = step(edit counter, [0, 0])
-  _ = counter.release(0)
-
-  counter.next_wafer()
-  expect counter.waiting_count() == 0
-  expect counter.streak(1) == Streak { length: 0, is_stuck: false }
-  expect counter.release(1) fails :not_stuck
-}
+// ---- Ink ----
 
 test "an inked die is refused whatever its bin, and the die beside it is counted" {
   var counter = Counter.new(small_setup())
@@ -354,6 +344,30 @@ test "a streak runs on past an inked die, and its release leaves that die inked"
   expect counter.release(0) == 2 and counter.inked_count() == 1
   _ = counter.touchdown([die(1, 0, 1), die(2, 0, 1)])
   expect counter.verdicts() == [:inked, :accepted]
+}
+
+// ---- A new wafer ----
+
+test "the next wafer starts from nothing, and has the same coordinates again" {
+  setup = row_setup(2, max_gap: 5000, min_sample: 1)
+  var counter = Counter.new(setup)
+  expect step(edit counter, [1, 0])
+
+  counter.next_wafer()
+  expect counter == Counter.new(setup)
+  expect not step(edit counter, [2, 2])
+  expect counter.bin_counts() == [0, 0, 2]
+}
+
+test "the next wafer has no streaks, and nothing waiting" {
+  var counter = counter_stuck_at(1)
+  _ = step(edit counter, [0, 0])
+  _ = counter.release(0)
+
+  counter.next_wafer()
+  expect counter.waiting_count() == 0
+  expect counter.streak(1) == Streak { length: 0, is_stuck: false }
+  expect counter.release(1) fails :not_stuck
 }
 
 test "the next wafer has no ink" {
