@@ -188,6 +188,14 @@ bool recording_next_wafer(Recording *recording) {
 }
 
 Step recording_next_step(Recording *recording) {
+  if (take_line(recording, "touchdown")) {
+    for (size_t site = 0; site < recording->setup.site_count; site++) {
+      recording->dies[site] = parse_die(recording, need_word(recording));
+    }
+    need_end_of_line(recording);
+    return (Step){.kind = TOUCHDOWN, .dies = {recording->dies, recording->setup.site_count}};
+  }
+
   if (take_line(recording, "release")) {
     int64_t site = parse_number(recording, need_word(recording), INT64_MIN, INT64_MAX);
     need_end_of_line(recording);
@@ -200,19 +208,11 @@ Step recording_next_step(Recording *recording) {
     return (Step){.kind = INK, .position = position};
   }
 
-  if (!take_line(recording, "touchdown")) {
-    // A line that's garbled mustn't pass for the end of the wafer.
-    if (recording->keyword && strcmp(recording->keyword, "wafer") != 0) {
-      refuse(recording, "expected a 'touchdown', 'release', 'ink' or 'wafer' line");
-    }
-    return (Step){.kind = END_OF_WAFER};
+  // A line that's garbled mustn't pass for the end of the wafer.
+  if (recording->keyword && strcmp(recording->keyword, "wafer") != 0) {
+    refuse(recording, "expected a 'touchdown', 'release', 'ink' or 'wafer' line");
   }
-
-  for (size_t site = 0; site < recording->setup.site_count; site++) {
-    recording->dies[site] = parse_die(recording, need_word(recording));
-  }
-  need_end_of_line(recording);
-  return (Step){.kind = TOUCHDOWN, .dies = {recording->dies, recording->setup.site_count}};
+  return (Step){.kind = END_OF_WAFER};
 }
 
 void recording_close(Recording *recording) {
