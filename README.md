@@ -18,71 +18,135 @@ dist/replay recordings/stuck_needle.txt
 wafer 1
   touchdown 1: site 0: refused (-5, -7) in bin 4: off the map
   touchdown 11: site 1: refused (-2, -5) in bin 1: already counted
-  …
+  touchdown 31: site 3: refused (0, 2) in bin 99: unknown bin
+  accepted: 155
+  bin 1: 119
+  bin 2: 22
+  bin 3: 9
+  bin 4: 5
+  site 0: 38 passed, 1 failed, in line
+  site 1: 33 passed, 6 failed, in line
+  site 2: 34 passed, 5 failed, in line
+  site 3: 36 passed, 2 failed, in line
 wafer 2
   touchdown 17: skew flag up, site 2 low
-  …
+  accepted: 156
+  bin 1: 96
+  bin 2: 21
+  bin 3: 9
+  bin 4: 1
+  bin 5: 29
+  site 0: 38 passed, 1 failed, high
+  site 1: 35 passed, 4 failed, in line
+  site 2: 8 passed, 31 failed, low
+  site 3: 36 passed, 3 failed, in line
 ```
 recordings/retest.txt shows a stuck site, its release and the retest.
 
 ## Call it from C
-dist/c/touchdown.h describes each call. Build this as above, in place of the two C files.
+This program counts one small wafer with two sites. Site 1's needle sticks, so the program releases it
+and retests its dies on site 0. Save it as example.c.
 
 ```c
 #include <stdio.h>
+#include <stdlib.h>
 #include "touchdown.h"
 
+enum { SITE_COUNT = 2, FAIL_BIN = 0, PASS_BIN = 1 };
+
+static const touchdown_DieOrNone idle = {.is_some = false};
+
+static touchdown_DieOrNone die(int x, int y, int bin) {
+  return (touchdown_DieOrNone){.is_some = true, .value = {.x = x, .y = y, .bin = bin}};
+}
+
+// Reports one touchdown, with an entry for every site, and acts on the answer.
+static void touch_down(touchdown_Counter *counter, touchdown_DieOrNone site_0,
+                       touchdown_DieOrNone site_1) {
+  touchdown_DieOrNone dies[SITE_COUNT] = {site_0, site_1};
+  touchdown_ReportOrTouchdownProblem result =
+      touchdown_Counter_touchdown(counter, (touchdown_DieOrNoneSlice){dies, SITE_COUNT});
+  if (result.kind != touchdown_ReportOrTouchdownProblem_ok) exit(1);
+
+  touchdown_VerdictSlice verdicts = touchdown_Counter_verdicts(counter);
+  for (int site = 0; result.ok.refused > 0 && site < SITE_COUNT; site++) {
+    if (verdicts.data[site] == touchdown_Verdict_off_map) printf("site %d was off the map\n", site);
+    if (verdicts.data[site] == touchdown_Verdict_inked) printf("site %d had an inked die\n", site);
+  }
+
+  for (int site = 0; result.ok.is_skewed && site < SITE_COUNT; site++) {
+    touchdown_Standing standing = touchdown_Counter_standing(counter, site).value;
+    if (standing == touchdown_Standing_low) printf("site %d's yield is low\n", site);
+  }
+
+  // Clean each stuck site and release it now, since its next pass would make the fails stand.
+  for (int site = 0; result.ok.is_any_stuck && site < SITE_COUNT; site++) {
+    if (!touchdown_Counter_streak(counter, site).value.is_stuck) continue;
+    touchdown_IntOrReleaseProblem taken = touchdown_Counter_release(counter, site);
+    if (taken.kind != touchdown_IntOrReleaseProblem_ok) exit(1);
+    printf("site %d was stuck, and %lld dies were taken back\n", site, (long long)taken.ok);
+  }
+}
+
 int main(void) {
-  const uint8_t has_die[] = {0, 1, 0,
-                             1, 1, 1};
+  const uint8_t has_die[] = {0, 1, 1, 1,   // y = 0, with no die at x = 0
+                             1, 1, 1, 1};  // y = 1
   const touchdown_Grade grades[] = {touchdown_Grade_failing, touchdown_Grade_passing};
   touchdown_Setup setup = {
-      .layout = {.min_x = -1, .min_y = 0, .columns = 3, .rows = 2, .has_die = {has_die, 6}},
-      .site_count = 2,
+      .layout = {.min_x = 0, .min_y = 0, .columns = 4, .rows = 2, .has_die = {has_die, 8}},
+      .site_count = SITE_COUNT,
       .grades = {grades, 2},  // Bin 0 fails, and bin 1 passes.
-      .skew_rule = {.max_gap = 1500, .min_sample = 30},  // 15 points of yield, over 30 dies
-      .stuck_limit = 8,  // A site is stuck after 8 fails in a row. Leave it out for no limit.
+      .skew_rule = {.max_gap = 1500, .min_sample = 2},  // 15 points of yield, over 2 dies
+      .stuck_limit = 2,  // A site is stuck after 2 fails in a row. Leave it out for no limit.
   };
   touchdown_CounterOrSetupProblem made = touchdown_Counter_new(&setup);
   if (made.kind != touchdown_CounterOrSetupProblem_ok) return 1;
   touchdown_Counter *counter = &made.ok;
 
-  // Inspection found a scratch on (-1, 1), so it's refused if a site reports it on this wafer.
-  if (touchdown_Counter_ink(counter, -1, 1).kind != touchdown_NothingOrInkProblem_ok) return 1;
+  // Inspection found a scratch on (3, 1), so it's refused if a site reports it on this wafer.
+  if (touchdown_Counter_ink(counter, 3, 1).kind != touchdown_NothingOrInkProblem_ok) return 1;
 
-  // After each touchdown, pass an entry for every site. An idle site's is {.is_some = false}.
-  touchdown_DieOrNone dies[] = {
-      {.is_some = true, .value = {.x = 0, .y = 0, .bin = 1}},
-      {.is_some = true, .value = {.x = 1, .y = 0, .bin = 1}},
-  };
-  touchdown_ReportOrTouchdownProblem result =
-      touchdown_Counter_touchdown(counter, (touchdown_DieOrNoneSlice){dies, 2});
-  if (result.kind != touchdown_ReportOrTouchdownProblem_ok) return 1;
-
-  if (result.ok.is_skewed) puts("check the probe card");
-  touchdown_VerdictSlice verdicts = touchdown_Counter_verdicts(counter);
-  if (verdicts.data[1] == touchdown_Verdict_off_map) puts("site 1 was off the map");  // It was.
-
-  for (int site = 0; result.ok.is_any_stuck && site < setup.site_count; site++) {
-    if (!touchdown_Counter_streak(counter, site).value.is_stuck) continue;
-    printf("clean site %d\n", site);
-    touchdown_Counter_release(counter, site);  // Once it's clean, this takes back its streak.
-  }
+  touch_down(counter, die(0, 0, FAIL_BIN), die(0, 1, PASS_BIN));
+  touch_down(counter, die(1, 0, PASS_BIN), die(1, 1, FAIL_BIN));
+  touch_down(counter, die(2, 0, PASS_BIN), die(2, 1, FAIL_BIN));
+  touch_down(counter, die(3, 0, PASS_BIN), die(3, 1, FAIL_BIN));
 
   // Retest the dies that were taken back, on a good site. They come by rising y, and then x.
   touchdown_CoordinatesOrNone waiting = {.is_some = false};
   while ((waiting = touchdown_Counter_next_waiting(counter, waiting)).is_some) {
     printf("retest (%d, %d)\n", waiting.value.x, waiting.value.y);
+    touch_down(counter, die(waiting.value.x, waiting.value.y, PASS_BIN), idle);
   }
 
-  touchdown_Counter_next_wafer(counter);
+  touchdown_IntSlice bins = touchdown_Counter_bin_counts(counter);
+  for (size_t bin = 0; bin < bins.size; bin++) {
+    printf("bin %zu has %lld dies\n", bin, (long long)bins.data[bin]);
+  }
+
+  touchdown_Counter_next_wafer(counter);  // The counter is now ready for another wafer.
   touchdown_drop_Counter(counter);
 }
 ```
-`Counter_new` allocates the tables, and `drop_Counter` frees them. `Counter_new` aborts if memory runs
-out, or if a grade is neither of the two constants. The next section shows how to survive that. A slice
-that the counter returns is good until the counter is next changed. Lock a counter yourself if several
-threads use it.
+Build it against the library from the last section, and run it.
+
+```sh
+cc -O2 -iquote dist/c example.c dist/c/libtouchdown.a -o dist/example
+dist/example
+```
+```text
+site 0 was off the map
+site 1's yield is low
+site 1 was stuck, and 2 dies were taken back
+site 1 had an inked die
+retest (1, 1)
+retest (2, 1)
+bin 0 has 0 dies
+bin 1 has 6 dies
+```
+dist/c/touchdown.h describes each call. `Counter_new` allocates the tables, and `drop_Counter` frees
+them. `Counter_new` aborts if memory runs out, or if a grade is neither of the two constants. The next
+section shows how to survive that. A slice that the counter returns is good until the counter is next
+changed. Lock a counter yourself if several threads use it.
 
 **The low sites can change while the skew flag stays up,** as when a second needle goes bad. So don't
 wait for the flag to change. While it's up, ask `Counter_standing` about each site after every touchdown
@@ -240,8 +304,8 @@ whether the map and the dies that C passes are the prober's real ones.
 - **That a touchdown's time doesn't grow with the map or a streak, nor an ink's with the map.** Those
   tests would never finish if it grew in step with them.
 - **This page:** its commands, its C examples and its sample recording are run, and the header may list
-  no claim as unproved. The first example has no stuck site, so its release and retest are only
-  compiled. The second is run with memory running out at each allocation, and mustn't leak.
+  no claim as unproved. The second example is also run with memory running out at each
+  allocation, and mustn't leak.
 
 model.tests also compares the counter with a plain log of dies. Nothing tests the replay when memory
 runs out, or when a map has more than 2,147,483,647 rows or columns.

@@ -22,39 +22,35 @@ block() {
   ' README.md
 }
 
-# The last command under "Try it" prints what's shown, where a line with … stands for any lines.
+# The commands under "Try it" work, and the last prints what's shown.
 block sh | sed '$d' | sh -eu
 report=$(block sh | tail -n 1 | sh -eu)
-case $report in
-  $(block text | sed 's/^ *…$/*/')) ;;
-  *) fail "the replay should print what's shown" "$report" ;;
-esac
+[ "$report" = "$(block text)" ] || fail "the replay should print what's shown" "$report"
 
-# A C example is built by the same command, in place of the two C files, and has no warnings.
-# This takes the example's number, and anything else to give the compiler.
+# A C example is built by the command that's shown, and has no warnings. This takes the example's
+# number, and anything else to give the compiler.
 build_example() {
   block c "$1" >example.c
-  block sh | grep '^cc ' |
-    sed "s|hosts/c/.*\.c|-Wall -Wextra -Werror example.c ${2:-}|; s|dist/replay|example|" | sh -eu
+  block sh 2 | sed "\$d; s|example\.c|-Wall -Wextra -Werror & ${2:-}|" | sh -eu
 }
+run_example() { block sh 2 | tail -n 1 | sh -eu; }
 
 build_example 1
-output=$(./example)
-[ "$output" = "site 1 was off the map" ] ||
-  fail "the first C example should find site 1 off the map" "$output"
+output=$(run_example)
+[ "$output" = "$(block text 2)" ] || fail "the first C example should print what's shown" "$output"
 
 # The way to survive running out of memory also works when there's enough.
 counted="accepted: 1
 carrying on"
 build_example 2
-output=$(./example)
+output=$(run_example)
 [ "$output" = "$counted" ] || fail "the second C example should count a die" "$output"
 
 # Wherever memory runs out, that example learns of it, carries on and leaves nothing behind. Each run
 # has one more allocation than the last, until it has enough.
 build_example 2 "hosts/c/counted_heap.c -Wl,--wrap=malloc,--wrap=calloc,--wrap=realloc,--wrap=free"
 for allocations in $(seq 0 20); do
-  output=$(GOOD_ALLOCATIONS=$allocations ./example)
+  output=$(export GOOD_ALLOCATIONS=$allocations && run_example)
   [ "$output" != "$counted" ] || break
   [ "$output" = "no memory for a counter
 carrying on" ] || fail "the second C example should survive on $allocations allocations" "$output"
