@@ -1,13 +1,33 @@
 # Touchdown Bin Counter
 
-A library that a prober's control loop, in C, calls after each touchdown. It counts a wafer's dies by
-bin and by site, refuses a die that's off the map or already counted, and raises a flag when one
-site's yield is too far from the others'. It also says at once when a site has failed too many dies in
-a row, and can take those dies back for a retest. A die that inspection has rejected can be inked out of
-the wafer's results, as long as it hasn't been accepted yet.
+A silicon wafer holds many chips, called *dies*, and a machine called a *prober* tests them before the
+wafer is cut up. This is a library for the prober's control loop, in C. It counts the results, refuses
+a die that's off the wafer or already counted, and warns when the equipment seems to be at fault and
+not the dies. So a dirty or stuck needle is noticed before it wastes a batch of wafers.
+
+## The words that it uses
+- A **site** is one set of needles on the prober's probe card, and tests one die at a time. A card has
+  one or more sites, numbered from 0.
+- A **touchdown** is one landing of the card on the wafer, in which each site tests a die or is idle.
+- A **bin** is the number that a test gives a die, to say how it did. Each bin either passes or fails,
+  and that's its **grade**.
+- The **map** says at which x and y the wafer has dies. A **counter** is made from a **setup**, which
+  gives the map, the number of sites, the grades, and the limits for the two warnings below.
+- A **verdict** says what became of one site's die: it was accepted and counted, or was refused and
+  why.
+- A site's **yield** is the share of its counted dies that passed. Its **standing** compares that with
+  the other sites' yield. It's low or high if the **gap** between them is wider than the setup allows,
+  and otherwise in line, but it isn't judged until both have a **minimum sample** of dies. The **skew
+  flag** is up while any site is low or high.
+- A site's **streak** is its current run of fails, and the site is **stuck** once that reaches a limit.
+  To **release** a stuck site is to take those dies back out of the counts. They then await a
+  **retest**, which any site may make.
+- To **ink** a die is to leave it out of this wafer's results, as when inspection has rejected it.
 
 ## Try it
-This builds the library and a small control loop, and replays two wafers. A needle sticks on the second.
+You need `stet` and a C compiler. From this folder, these commands build the library and the *replay*,
+which is a small control loop that reads its touchdowns from a recording. The last one replays two
+wafers.
 
 ```sh
 stet release touchdown.stet --lib c -o dist/c
@@ -41,7 +61,9 @@ wafer 2
   site 2: 8 passed, 31 failed, low
   site 3: 36 passed, 3 failed, in line
 ```
-recordings/retest.txt shows a stuck site, its release and the retest.
+The first wafer has three bad reports, which are refused. On the second, site 2's needle goes bad, and
+the flag goes up. Each site is compared with all the others together, so that one bad site also makes
+site 0 read as high. recordings/retest.txt shows a stuck site, its release and the retest.
 
 ## Call it from C
 This program counts one small wafer with two sites. Site 1's needle sticks, so the program releases it
@@ -144,19 +166,44 @@ bin 0 has 0 dies
 bin 1 has 6 dies
 ```
 dist/c/touchdown.h describes each call. `Counter_new` allocates the tables, and `drop_Counter` frees
-them. `Counter_new` aborts if memory runs out, or if a grade is neither of the two constants. The next
-section shows how to survive that. A slice that the counter returns is good until the counter is next
-changed. Lock a counter yourself if several threads use it.
+them.
 
-**The low sites can change while the skew flag stays up,** as when a second needle goes bad. So don't
-wait for the flag to change. While it's up, ask `Counter_standing` about each site after every touchdown
-and release. The replay does, and prints `skew flag still up` when another site has turned low.
+## Limits
+**Warnings**
+- **The low sites can change while the skew flag stays up,** as when a second needle goes bad. So don't
+  wait for the flag to change. While it's up, ask `Counter_standing` about each site after every
+  touchdown and release. The replay does, and prints `skew flag still up` when another site turns low.
+- **A dead site that's reported as idle, or in an unknown bin, is never stuck or low,** because only
+  counted dies are judged. Your loop has to watch for that itself.
 
-**A retest is final.** A die that fails again stays counted, and doesn't join its site's streak. So a
-needle that's bad during a retest costs those dies. Retest on a site that's known to be good.
+**Releases and retests**
+- **One pass ends a stuck site's streak, and those fails then stand.** So release before the next
+  touchdown.
+- **A retest is final.** A die that fails again stays counted, and doesn't join its site's streak. So a
+  needle that's bad during a retest costs those dies. Retest on a site that's known to be good.
+- **It's too late to ink a die once it has been accepted,** even if it now awaits retest.
 
-A die takes about 12 ns, and the counter takes 17 bytes for each position of the map. A release's time
-grows with the streak, and listing all the waiting dies reads the map once.
+**Calls**
+- A setup needs a rectangular map of at least one position, 1 to 65,535 sites, at least one bin, a gap
+  from 0 to 10,000, a minimum sample of at least 1 and a stuck limit of at least 0. A different map or
+  probe card needs a new counter.
+- `Counter_new` aborts if memory runs out, or if a grade is neither of the two constants. The next
+  section shows how to survive that.
+- A slice that the counter returns is good until the counter is next changed.
+- Lock a counter yourself if several threads use it.
+
+**Time and memory**
+- A die took 14 to 18 ns when every die passed. With a quarter of them failing at random it took 23 to
+  28 ns, and 30 to 34 ns on a counter's first wafer. Those are averages over a wafer of a million dies,
+  probed row by row with 1, 4 and 16 sites. They cover only the calls of `Counter_touchdown`, and were
+  measured on a virtual machine with an Intel Xeon.
+- A release's time grows with the streak, and listing all the waiting dies reads the map once.
+- The counter takes 17 bytes for each position of the map. **Most of a large map's memory is first
+  touched during the first wafer,** as dies fail, and a touchdown then waits for the system to supply
+  it. A loop with hard deadlines should lock its memory beforehand, as with `mlockall`.
+
+**Recordings**
+- **A recording that's cut between two lines reads as a shorter run,** since nothing marks its end.
 
 ## Survive running out of memory
 Make the counter inside `touchdown_TRY`, which gives a status where the plain call would abort. Give it
@@ -207,6 +254,9 @@ int main(void) {
 ```
 
 ## Recordings
+A recording is a text file, which gives a setup and then what happened on each wafer. NOTES.md has the
+rules for the replay's report and its exit status.
+
 The lines come in this order. Blank ones, and those that start with `#`, are skipped. Every line ends
 in a newline, even the last, so that one which was cut off can't pass for a whole one. A carriage
 return may come before the newline, but doesn't end a line by itself. So a comment that has anything
@@ -226,6 +276,9 @@ but blanks after one is a damaged line.
 | `ink 1,0` | Inks the die at `x,y`, unless it's counted or awaits retest. It may stand anywhere among them too |
 
 ## What's proved
+The library is written in Stet, whose compiler has proved these rules for every input. `stet prove`
+checks them again.
+
 **Counts**
 - The bin counts add up to the number of dies accepted on this wafer, less those that a release took
   back. So do the site counts.
@@ -235,10 +288,10 @@ but blanks after one is a damaged line.
 
 **Touchdowns**
 - A touchdown fails exactly when it doesn't have one entry for each site. It then changes nothing.
-- Otherwise each site gets a *verdict*, which says what became of its die. A die that's off the map,
-  already counted, inked or in an unknown bin changes no count, and its verdict says which.
-- Any other die is accepted, including one that awaits retest. It adds one to its own bin, and to its
-  own site's passes or fails.
+- Otherwise each site gets a verdict. A die that's off the map, already counted, inked or in an unknown
+  bin changes no count, and its verdict says which.
+- Any other die is accepted, even if it awaits retest or its site is stuck. It adds one to its own bin,
+  and to its own site's passes or fails.
 
 **The skew flag**
 - The flag is up exactly when some site's yield differs from the rest's by more than the allowed gap,
@@ -248,8 +301,8 @@ but blanks after one is a damaged line.
   never raises the flag.
 
 **Stuck sites**
-- A site's *streak* is its current run of fails. An accepted fail joins it, unless the die awaited
-  retest, and any accepted pass ends it. A touchdown changes it in no other way.
+- An accepted fail joins its site's streak, unless the die awaited retest. Any accepted pass ends the
+  streak, even on retest. A touchdown changes it in no other way.
 - A site is stuck exactly when the stuck limit is above 0 and its streak has reached it. A touchdown's
   result says whether any site is.
 - A release is refused exactly when the site is unknown or isn't stuck. It then says which, and changes
@@ -270,7 +323,7 @@ but blanks after one is a damaged line.
 - A touchdown or a release neither adds ink nor removes it, and the number of inked dies is right.
 
 **The setup, and new wafers**
-- A setup is refused exactly when it breaks a limit under "The setup" in NOTES.md. The refusal names a
+- A setup is refused exactly when it lacks something that "Limits" says it needs. The refusal names a
   limit that it broke.
 - No call changes a counter's map, sites, grades, skew rule or stuck limit.
 - A new counter, and each new wafer, starts from nothing: no counts, no flag, no streaks, nothing
@@ -294,18 +347,21 @@ whether the map and the dies that C passes are the prober's real ones.
   short of a breach of the duties above.
 
 ## What's only tested
-- **The replay and its reader:** where a map lies, the report, damaged lines and each exit status. A
-  recording is cut off at every byte, and each read and write is made to fail. On drawn runs, each site
-  that turns low has to be named at that step. These tests run again under the address and
-  undefined-behavior sanitizers.
-- **The calls through the header,** including when `Counter_new` aborts, and that a refused setup or a
-  dropped counter leaves no memory behind. The built library's calls of malloc and free are counted,
-  on wafers and streaks of up to 16 million dies.
-- **That a touchdown's time doesn't grow with the map or a streak, nor an ink's with the map.** Those
-  tests would never finish if it grew in step with them.
-- **This page:** its commands, its C examples and its sample recording are run, and the header may list
-  no claim as unproved. The second example is also run with memory running out at each
-  allocation, and mustn't leak.
+`stet test --scripts` runs all the tests.
+
+- **The replay and its reader are only tested,** since they're in C. The tests cover where a map lies,
+  the report, damaged lines and each exit status. A recording is cut off at every byte, and each read
+  and write is made to fail. On drawn runs, each site that turns low has to be named at that step.
+  These tests run again under the address and undefined-behavior sanitizers.
+- **The calls through the header are tested from C.** That includes when `Counter_new` aborts, and that
+  a refused setup or a dropped counter leaves no memory behind. The built library's calls of malloc and
+  free are counted, on wafers and streaks of up to 16 million dies.
+- **It's only tested that a touchdown's time doesn't grow with the map or a streak,** nor an ink's with
+  the map. Those tests would never finish if it grew in step with them.
+- **This page's commands, C examples and sample recording are run,** and have to print what's shown.
+  The second example is also run with memory running out at each allocation, and mustn't leak. The
+  header may list no claim as unproved.
 
 model.tests also compares the counter with a plain log of dies. Nothing tests the replay when memory
-runs out, or when a map has more than 2,147,483,647 rows or columns.
+runs out, or when a map has more than 2,147,483,647 rows or columns. The times under "Limits" were
+measured by hand.
