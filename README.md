@@ -358,9 +358,9 @@ whether the map and the dies that C passes are the prober's real ones.
   free are counted, on wafers and streaks of up to 16 million dies.
 - **It's only tested that a touchdown's time doesn't grow with the map or a streak,** nor an ink's with
   the map. Those tests would never finish if it grew in step with them.
-- **This page's commands, C examples and sample recording are run,** and have to print what's shown.
-  The second example is also run with memory running out at each allocation, and mustn't leak. The
-  header may list no claim as unproved.
+- **This page's commands, C examples and sample recording are run,** and the outputs that it shows have
+  to match. The second example is also run with memory running out at each allocation, and mustn't
+  leak. The header may list no claim as unproved.
 
 model.tests also compares the counter with a plain log of dies. Nothing tests the replay when memory
 runs out, or when a map has more than 2,147,483,647 rows or columns. The times under "Limits" were
